@@ -1,0 +1,65 @@
+// A piece is weighed once, as a row of layers of whole grams. A slice is a run of those layers, so
+// cutting never has anything to round.
+import ./food { Food }
+import ./shape { Shape }
+
+// Every thickness is counted in layers.
+pub const layers_per_millimeter = 2
+
+// The clamp can't hold fewer layers than this, so they're left over as the heel.
+const shortest_grip = 14
+
+pub data Slice { piece_id: Int, food: Food, thickness: Int, grams: Int, depth: F64, cut_at: Int }
+
+pub fn weigh(slices: [Slice]) -> Int { slices.sum(slice => slice.grams) }
+
+pub fn millimeters(layers: Int) -> F64 { F64(layers) / F64(layers_per_millimeter) }
+
+pub type Piece {
+  pub readonly shape: Shape,
+  pub readonly starting_grams: Int,
+  layers: List<Int>,
+  layers_cut: Int,
+}
+  claim 0 <= @layers_cut <= @layers.size
+  claim every grams in @layers { grams >= 1 }
+
+pub fn Piece.new(take shape: Shape) -> Piece {
+  claim result.remaining_grams() == result.starting_grams
+
+  // What's rounded off one layer is carried into the next, so thick slices stay true to the shape.
+  var layers = List<Int>(), carried = 0.0
+  for layer in 0..shape.length * layers_per_millimeter {
+    exact = carried + shape.grams_per_millimeter(millimeters(layer)) * millimeters(1)
+    grams = max(1, exact.round().to_int() else panic("a layer has no weight"))
+    carried = exact - F64(grams)
+    layers.push(grams)
+  }
+
+  Piece { shape, starting_grams: layers.sum(), layers, layers_cut: 0 }
+}
+
+pub fn Piece.remaining_grams(self) -> Int { @layers[@layers_cut..].sum() }
+
+pub fn Piece.remaining_layers(self) -> Int { @layers.size - @layers_cut }
+
+pub fn Piece.is_down_to_heel(self) -> Bool { @remaining_layers() < shortest_grip }
+
+// How far into the shape the blade has come.
+pub fn Piece.depth(self) -> F64 { millimeters(@layers_cut) }
+
+pub fn Piece.next_slice_grams(self, thickness: Size) -> Int {
+  @layers[@layers_cut..@layers_cut + min(thickness, @remaining_layers())].sum()
+}
+
+// Returns the weight that came off.
+pub fn Piece.cut(edit self, thickness: Size) -> Int {
+  claim result == old @next_slice_grams(thickness)
+  claim result + @remaining_grams() == old @remaining_grams()
+  claim result >= 0 and @remaining_grams() >= 0
+  claim @starting_grams == old @starting_grams
+
+  grams = @next_slice_grams(thickness)
+  @layers_cut += min(thickness, @remaining_layers())
+  grams
+}
