@@ -18,14 +18,16 @@ pub fn millimeters(layers: Int) -> F64 { F64(layers) / F64(layers_per_millimeter
 pub type Piece {
   pub readonly shape: Shape,
   pub readonly starting_grams: Int,
+  pub readonly remaining_grams: Int,
   layers: List<Int>,
   layers_cut: Int,
 }
   claim 0 <= @layers_cut <= @layers.size
   claim every grams in @layers { grams >= 1 }
+  claim @starting_grams == @layers.sum() and @remaining_grams == @layers[@layers_cut..].sum()
 
 pub fn Piece.new(take shape: Shape) -> Piece {
-  claim result.remaining_grams() == result.starting_grams
+  claim result.remaining_grams == result.starting_grams
 
   // What's rounded off one layer is carried into the next, so thick slices stay true to the shape.
   var layers = List<Int>(), carried = 0.0
@@ -36,10 +38,14 @@ pub fn Piece.new(take shape: Shape) -> Piece {
     layers.push(grams)
   }
 
-  Piece { shape, starting_grams: layers.sum(), layers, layers_cut: 0 }
+  Piece {
+    shape,
+    starting_grams: layers.sum(),
+    remaining_grams: layers.sum(),
+    layers,
+    layers_cut: 0,
+  }
 }
-
-pub fn Piece.remaining_grams(self) -> Int { @layers[@layers_cut..].sum() }
 
 pub fn Piece.remaining_layers(self) -> Int { @layers.size - @layers_cut }
 
@@ -55,11 +61,12 @@ pub fn Piece.next_slice_grams(self, thickness: Size) -> Int {
 // Returns the weight that came off.
 pub fn Piece.cut(edit self, thickness: Size) -> Int {
   claim result == old @next_slice_grams(thickness)
-  claim result + @remaining_grams() == old @remaining_grams()
-  claim result >= 0 and @remaining_grams() >= 0
+  claim result + @remaining_grams == old @remaining_grams
+  claim result >= 0 and @remaining_grams >= 0
   claim @starting_grams == old @starting_grams
 
   grams = @next_slice_grams(thickness)
   @layers_cut += min(thickness, @remaining_layers())
+  @remaining_grams -= grams
   grams
 }

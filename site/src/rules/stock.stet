@@ -1,0 +1,132 @@
+// All the food in the shop, wherever it has got to. Only this file can move any of it.
+import random
+import ./food { Food }
+import ./piece { Piece, Slice }
+import ./shape { Shape }
+
+pub const tray_count = 3
+
+pub type TrayNumber = Int where 0 <= it < tray_count
+
+pub table Waste | label: Str {
+  heel          | "Heels"
+  dried         | "Dried out"
+  refused       | "Refused"
+  binned        | "Thrown away"
+  unsold        | "Left at closing"
+}
+
+pub data Scrap { slice: Slice, reason: Waste }
+
+// A piece's id is its position in `pieces`. The last slice of a tray or the scale is the top one.
+pub type Stock {
+  seed: Int,
+  pub readonly pieces: List<Piece> = [],
+  pub readonly trays: List<List<Slice>> = [[], [], []],
+  pub readonly scale: List<Slice> = [],
+  pub readonly sold: List<Slice> = [],
+  pub readonly scraps: List<Scrap> = [],
+}
+  claim @trays.size == tray_count
+  // Slices, scraps and the remaining piece always add up to its starting weight.
+  claim every id in 0..@pieces.size {
+    @pieces[id].starting_grams == @pieces[id].remaining_grams + @grams_cut_from(id)
+  }
+  // No food comes from a piece that the shop never had.
+  claim every id: Int { 0 <= id < @pieces.size or @grams_cut_from(id) == 0 }
+
+spec fn Stock.grams_cut_from(self, id: Int) -> Int {
+  @trays.sum(tray => grams_from(id, tray))
+    + grams_from(id, @scale)
+    + grams_from(id, @sold)
+    + @scraps.sum(scrap => if scrap.slice.piece_id == id { scrap.slice.grams } else { 0 })
+}
+
+spec fn grams_from(id: Int, slices: [Slice]) -> Int {
+  slices.sum(slice => if slice.piece_id == id { slice.grams } else { 0 })
+}
+
+pub fn Stock.new(seed: Int) -> Stock {
+  var stock = Stock { seed }
+  for food in Food.all { stock.bring_out(food) }
+  stock
+}
+
+fn Stock.bring_out(edit self, food: Food) {
+  var rng = random.stream(@seed, @pieces.size)
+  @pieces.push(Piece(Shape.generate(food, edit rng)))
+}
+
+// The id of the piece that this food is being cut from.
+pub fn Stock.open_id(self, food: Food) -> Int {
+  @pieces.find_last_where(piece => piece.shape.food == food) else panic("a food has no piece")
+}
+
+pub fn Stock.open_piece(self, food: Food) -> read Piece { @pieces[@open_id(food)] }
+
+// A tray holds one food at one thickness. This is none when every tray has something else on it.
+pub fn Stock.tray_for(self, food: Food, thickness: Int) -> TrayNumber? {
+  alike = @trays.find_where(tray => tray.any(s => s.food == food and s.thickness == thickness))
+  TrayNumber.of(alike else try @trays.find_where(tray => tray.is_empty()))
+}
+
+// Cuts one slice onto a tray, unless there's no tray for it.
+pub fn Stock.cut(edit self, food: Food, thickness: Size, now: Int) {
+  tray = @tray_for(food, thickness) else return
+  id = @open_id(food)
+  slice = take_slice(edit @pieces[id], id, thickness, now)
+  @trays[tray].push(slice)
+}
+
+// Scraps what's left of a food's piece, and brings out a new one.
+pub fn Stock.replace_piece(edit self, food: Food, now: Int) {
+  id = @open_id(food)
+  thickness = @pieces[id].remaining_layers()
+  heel = take_slice(edit @pieces[id], id, thickness, now)
+  @scraps.push(Scrap { slice: heel, reason: :heel })
+  @bring_out(food)
+}
+
+fn take_slice(edit piece: Piece, piece_id: Int, thickness: Size, now: Int) -> Slice {
+  depth = piece.depth()
+  grams = piece.cut(thickness)
+  Slice { piece_id, food: piece.shape.food, thickness, grams, depth, cut_at: now }
+}
+
+pub fn Stock.weigh_one(edit self, tray: TrayNumber) {
+  if @trays[tray].pop() is some(slice) { @scale.push(slice) }
+}
+
+pub fn Stock.weigh_all(edit self, tray: TrayNumber) {
+  @scale.append(replace(edit @trays[tray], []))
+}
+
+// The tray that the scale's top slice would go back to.
+pub fn Stock.tray_for_top_slice(self) -> TrayNumber? {
+  top = try @scale.last()
+  @tray_for(top.food, top.thickness)
+}
+
+pub fn Stock.put_back(edit self) {
+  tray = @tray_for_top_slice() else return
+  if @scale.pop() is some(slice) { @trays[tray].push(slice) }
+}
+
+pub fn Stock.sell_scale(edit self) { @sold.append(replace(edit @scale, [])) }
+
+pub fn Stock.scrap_scale(edit self, reason: Waste) {
+  while @scale.pop() is some(slice) { @scraps.push(Scrap { slice, reason }) }
+}
+
+pub fn Stock.scrap_tray(edit self, tray: TrayNumber, reason: Waste) {
+  while @trays[tray].pop() is some(slice) { @scraps.push(Scrap { slice, reason }) }
+}
+
+// Scraps the slices on the trays that were cut at or before this time.
+pub fn Stock.scrap_dried(edit self, cut_by: Int) {
+  for tray in 0..tray_count {
+    while @trays[tray].find_where(slice => slice.cut_at <= cut_by) is some(position) {
+      @scraps.push(Scrap { slice: @trays[tray].remove(position), reason: :dried })
+    }
+  }
+}

@@ -1,0 +1,44 @@
+import ./piece { weigh }
+
+fn tray_sizes(stock: Stock) -> List<Int> { stock.trays.map(tray => Int(tray.size)) }
+
+test "slices that are alike share a tray, and a fourth kind isn't cut" {
+  var stock = Stock(1)
+  for (food, thickness) in [(Food.ham, 4), (Food.ham, 6), (Food.ham, 4), (Food.bacon, 4)] {
+    stock.cut(food, thickness, 0)
+  }
+
+  expect tray_sizes(stock) == [2, 1, 1]
+  stock.cut(:cheese, 4, 0)
+  expect tray_sizes(stock) == [2, 1, 1]
+  expect stock.open_piece(:cheese).depth() == 0.0
+}
+
+test "a slice goes back to a tray only if there's one for it" {
+  var stock = Stock(1)
+  stock.cut(:ham, 4, 0)
+  stock.weigh_all(0)
+  for thickness in 5..=7 { stock.cut(:ham, thickness, 0) }
+  stock.put_back()
+  expect stock.scale.size == 1
+
+  stock.scrap_tray(1, :binned)
+  stock.put_back()
+  expect stock.scale.is_empty() and stock.trays[1].map(slice => slice.thickness) == [4]
+}
+
+test "only the old slices on a tray dry out" {
+  var stock = Stock(1)
+  for now in [10, 20, 21] { stock.cut(:ham, 4, now) }
+  stock.scrap_dried(20)
+  expect stock.trays[0].map(slice => slice.cut_at) == [21]
+  expect stock.scraps.map(scrap => scrap.reason) == [:dried, :dried]
+}
+
+test "a replaced piece is all in its slices and its heel" {
+  var stock = Stock(1)
+  while not stock.open_piece(:bacon).is_down_to_heel() { stock.cut(:bacon, 9, 0) }
+  stock.replace_piece(:bacon, 0)
+  expect stock.open_id(:bacon) == 3 and stock.pieces[1].remaining_grams == 0
+  expect weigh(stock.trays[0]) + stock.scraps[0].slice.grams == stock.pieces[1].starting_grams
+}
