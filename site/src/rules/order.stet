@@ -1,0 +1,66 @@
+// What a customer asks for. A ticket prints these tolerances, and nothing else decides a sale.
+import ./food { Food }
+import ./piece { Slice, weigh }
+
+// Weight is in grams, and thickness is in layers.
+pub type Measure = weight | count | thickness
+
+// Both ends are allowed.
+pub data Tolerance { key measure: Measure, low: Int, high: Int }
+
+// The first tolerance is the one that the customer asked by.
+pub data Order { food: Food, tolerances: List<Tolerance> }
+
+pub type Fault = empty | wrong_food | under(Measure) | over(Measure)
+
+// The rule in the customer's terms, which `Order.fault` is proved to follow.
+pub spec fn Order.is_met_by(self, parcel: [Slice]) -> Bool {
+  parcel.size > 0
+    and (every slice in parcel { slice.food == @food })
+    and every limit in @tolerances {
+      match limit.measure {
+        :weight => limit.low <= parcel.sum(slice => slice.grams) <= limit.high
+        :count => limit.low <= parcel.size <= limit.high
+        :thickness => every slice in parcel { limit.low <= slice.thickness <= limit.high }
+      }
+    }
+}
+
+// The first reason to refuse this parcel, or none if the customer will buy it.
+pub fn Order.fault(self, parcel: [Slice]) -> Fault? {
+  claim (result is none) == @is_met_by(parcel)
+
+  if parcel.is_empty() { return :empty }
+  if parcel.any(slice => slice.food != @food) { return :wrong_food }
+  for tolerance in @tolerances {
+    if tolerance.fault(parcel) is some(fault) { return fault }
+  }
+
+  none
+}
+
+pub fn Tolerance.fault(self, parcel: [Slice]) -> Fault? {
+  match @measure {
+    :weight => @fault_in(weigh(parcel))
+    :count => @fault_in(parcel.size)
+    :thickness => {
+      misfit = try parcel.first_where(slice => not @allows(slice.thickness))
+      @fault_in(misfit.thickness)
+    }
+  }
+}
+
+pub fn Tolerance.allows(self, reading: Int) -> Bool { @low <= reading <= @high }
+
+fn Tolerance.fault_in(self, reading: Int) -> Fault? {
+  if reading < @low { :under(@measure) } else if reading > @high { :over(@measure) } else { none }
+}
+
+pub fn Order.tolerance(self, measure: Measure) -> Tolerance? {
+  @tolerances.first_where(tolerance => tolerance.measure == measure)
+}
+
+// Whether slices of this kind could go toward the order.
+pub fn Order.can_use(self, food: Food, thickness: Int) -> Bool {
+  food == @food and (@tolerance(:thickness)?.allows(thickness) else true)
+}
