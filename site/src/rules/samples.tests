@@ -1,5 +1,6 @@
 // Orders and parcels that several files' tests use.
 import ./food { Food }
+import ./line { Person }
 import ./order { Order, Tolerance }
 import ./piece { Slice }
 
@@ -16,4 +17,8 @@ pub fn by_count(food: Food, count: Int) -> Order {
       Tolerance { measure: :thickness, low: 4, high: 6 },
     ],
   }
+}
+
+pub fn wanting(food: Food, count: Int, patience: Int = 600) -> Person {
+  Person { name: "Ada", looks: 0, order: by_count(food, count), patience }
 }

@@ -1,0 +1,123 @@
+// Everyone who has taken a number today, and how they were treated.
+import ./clock { seconds }
+import ./food { cents_for }
+import ./order { Fault, Order }
+import ./piece { Slice, weigh }
+
+// The patience that someone loses each time they're passed over.
+pub const offense = seconds(8)
+
+// Someone who's served the moment they arrive tips this percentage.
+const top_tip_percent = 40
+
+pub data Person { name: Text, looks: Int, order: Order, patience: Int }
+
+pub type Status = waiting | served(parcel: List<Slice>) | walked_out
+
+pub data Customer {
+  key number: Int,
+  person: Person,
+  patience_left: Int,
+  status: Status = :waiting,
+  passed_over_by: List<Int> = [],
+}
+
+pub fn Customer.is_waiting(self) -> Bool { @status is :waiting }
+
+pub fn Customer.is_offended(self) -> Bool { not @passed_over_by.is_empty() }
+
+pub fn Customer.grams_bought(self) -> Int {
+  if @status is :served(parcel) { weigh(parcel) } else { 0 }
+}
+
+pub fn Customer.cents_paid(self) -> Int { cents_for(@grams_bought(), @person.order.food.price) }
+
+// A tip shrinks with the wait, and someone who has taken offense leaves none.
+pub fn Customer.cents_tipped(self) -> Int {
+  if @is_offended() or @patience_left <= 0 { return 0 }
+  @cents_paid() * top_tip_percent * @patience_left / (100 * @person.patience)
+}
+
+pub type Line { pub readonly customers: List<Customer> }
+  claim every i in 0..@customers.size { @customers[i].number == i + 1 }
+  // Nobody has ever bought a parcel that their ticket rules out.
+  claim every customer in @customers {
+    if customer.status is :served(parcel) { customer.person.order.is_met_by(parcel) }
+  }
+  // Every grudge is against a later number, who really was served.
+  claim every customer in @customers {
+    every later in customer.passed_over_by {
+      customer.number < later <= @customers.size and @customers[later - 1].status is :served(_)
+    }
+  }
+
+pub fn Line.new() -> Line { Line { customers: [] } }
+
+pub fn Line.waiting(self) -> List<Customer> { @customers.filter(customer => customer.is_waiting()) }
+
+pub fn Line.is_waiting(self, number: Int) -> Bool {
+  1 <= number <= @customers.size and @customers[number - 1].is_waiting()
+}
+
+// Returns the number that they take.
+pub fn Line.join(edit self, take person: Person) -> Int {
+  number = @customers.size + 1
+  @customers.push(Customer { number, patience_left: person.patience, person })
+  number
+}
+
+// Hands over a parcel. Returns why it was refused, or none if it was bought.
+pub fn Line.offer(edit self, number: Int, parcel: [Slice]) -> Fault? {
+  require @is_waiting(number)
+  claim (result is none) == (old @customers)[number - 1].person.order.is_met_by(parcel)
+  claim if result is none {
+    @customers[number - 1].status is :served(_)
+  } else {
+    identical(self, old self)
+  }
+
+  // A sale offends everyone who's still waiting with an earlier number, and nobody else.
+  claim @customers.size == old @customers.size
+  claim every i, was in old @customers {
+    if result is none and was.status is :waiting and was.number < number {
+      @customers[i].passed_over_by == was.passed_over_by + [number]
+        and @customers[i].patience_left == was.patience_left - offense
+    } else {
+      @customers[i].passed_over_by == was.passed_over_by
+        and @customers[i].patience_left == was.patience_left
+    }
+  }
+
+  if @customers[number - 1].person.order.fault(parcel) is some(fault) { return fault }
+  @customers[number - 1].status = :served(parcel)
+  @customers = @customers.map(customer => after_sale_to(number, customer))
+  none
+}
+
+fn after_sale_to(buyer: Int, customer: Customer) -> Customer {
+  if not customer.is_waiting() or customer.number >= buyer { return customer }
+  Customer {
+    ..customer,
+    patience_left: customer.patience_left - offense,
+    passed_over_by: customer.passed_over_by + [buyer],
+  }
+}
+
+// Lets one tick go by. Whoever is `attended` can see their parcel being wrapped, so they stay.
+pub fn Line.wait(edit self, attended: Int?) {
+  // Waiting offends nobody, and nobody leaves while they have patience.
+  claim @customers.size == old @customers.size
+  claim every i, was in old @customers {
+    @customers[i].passed_over_by == was.passed_over_by
+      and (identical(@customers[i].status, was.status) or @customers[i].patience_left <= 0)
+  }
+
+  @customers = @customers.map(customer => after_tick(customer, attended == customer.number))
+}
+
+fn after_tick(customer: Customer, is_attended: Bool) -> Customer {
+  if not customer.is_waiting() { return customer }
+  patience_left = customer.patience_left - 1
+  stays = patience_left > 0 or is_attended
+  Customer { ..customer, patience_left, status: if stays { :waiting } else { :walked_out } }
+}

@@ -1,0 +1,43 @@
+import ./samples { slices, wanting }
+
+// Each of them wants one slice of ham.
+fn line_of(patiences: [Int]) -> Line {
+  var line = Line()
+  for patience in patiences { _ = line.join(wanting(:ham, 1, patience: patience)) }
+  line
+}
+
+fn Line.sell(edit self, number: Int) { _ = @offer(number, slices(:ham, 4, [100])) }
+
+fn Line.grudges(self) -> List<List<Int>> { @customers.map(customer => customer.passed_over_by) }
+
+test "a sale offends those ahead who are still there, and nobody behind" {
+  var line = line_of([1, 600, 600, 600, 600])
+  line.wait(none)
+  line.sell(2)
+  line.sell(4)
+  expect line.grudges() == [[], [], [4], [], []]
+  expect line.waiting().map(customer => customer.patience_left) == [519, 599]
+}
+
+test "a refused parcel passes nobody over" {
+  var line = line_of([600, 600])
+  expect line.offer(2, slices(:bacon, 4, [100])) == :wrong_food
+  expect line.grudges() == [[], []] and line.waiting().size == 2
+}
+
+test "someone walks out when their patience ends, unless their parcel is being wrapped" {
+  var line = line_of([2, 2])
+  line.wait(none)
+  expect line.waiting().size == 2
+  line.wait(2)
+  expect line.customers.map(customer => customer.status) == [:walked_out, :waiting]
+}
+
+test "a tip shrinks with the wait, and the offended leave none" {
+  var line = line_of([600, 200])
+  for _ in 0..100 { line.wait(none) }
+  line.sell(2)
+  line.sell(1)
+  expect line.customers.map(c => (c.cents_paid(), c.cents_tipped())) == [(280, 0), (280, 56)]
+}
