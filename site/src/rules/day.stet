@@ -1,0 +1,88 @@
+// Who comes in on each day of the week, when, and what they ask for.
+import random { Rng }
+import ./clock { closing_time, seconds }
+import ./food { Food }
+import ./line { Person }
+import ./order { Order, Tolerance }
+
+// Patience is in seconds, and `leeway` is how far off a weight may be, in percent.
+pub table Day | label: Str  | customers: Int | patience: Int | leeway: Int | outlook: Str {
+  monday      | "Monday"    | 9              | 80            | 14          | "A quiet start, and nobody is in a hurry."
+  tuesday     | "Tuesday"   | 12             | 70            | 12          | "Some now want a slice count and a weight."
+  wednesday   | "Wednesday" | 15             | 65            | 11          | "Cut for two tickets before you wipe the blade."
+  thursday    | "Thursday"  | 18             | 60            | 10          | "Market day. The lunch rush reaches the door."
+  friday      | "Friday"    | 21             | 58            | 9           | "You can't serve them all in turn."
+  saturday    | "Saturday"  | 25             | 55            | 8           | "The whole town, and they watch the scale."
+}
+
+pub fn Day.next(self) -> Day? { Day.all.get(Int(self) + 1) }
+
+pub data Arrival { at: Int, person: Person }
+
+const names: List<Text> = [
+  "Ada", "Bruno", "Chidi", "Dot", "Emeka", "Fran", "Gus", "Hana", "Ines", "Jun", "Kofi", "Lupe",
+  "Mags", "Nils", "Oona", "Priya", "Quinn", "Rosa", "Sal", "Tomek", "Uma", "Vito", "Wen", "Ximena",
+  "Yusuf", "Zelda",
+]
+
+// The day's customers, earliest first. The same seed always brings the same ones.
+pub fn Day.arrivals(self, seed: Int) -> List<Arrival> {
+  var rng = random.new(seed), arrivals = List<Arrival>()
+  for index, name in rng.sample(names, @customers) {
+    person = Person {
+      name,
+      looks: rng.below(1_000_000),
+      order: generate_order(self, edit rng),
+      patience: seconds(@patience - 8 + rng.below(17)),
+    }
+
+    arrivals.push(Arrival { at: arrival_time(index, @customers, edit rng), person })
+  }
+
+  arrivals.sorted_by(arrival => arrival.at)
+}
+
+// A few are at the door when it opens, and the rest come thickest around noon.
+fn arrival_time(index: Int, count: Int, edit rng: Rng) -> Int {
+  early = 2 + count / 8
+  if index < early { return 0 }
+  from_noon = (F64(index - early) + 0.3 + 0.6 * rng.float()) / F64(count - early) - 0.5
+  share_of_day = 0.5 + 0.75 * from_noon + from_noon.powi(3)
+  (share_of_day * F64(closing_time)).to_int_clamped(0, closing_time - 1)
+}
+
+fn generate_order(day: Day, edit rng: Rng) -> Order {
+  food = Food.all[rng.below(Food.all.size)]
+  tolerances = match rng.below(if day == :monday { 8 } else { 9 }) {
+    0..=2 => [around(100 + 25 * rng.below(4), day), thickness(3 + rng.below(2), 3)]
+    3..=5 => [count(4 + rng.below(4), 0), thickness(2 + rng.below(3), 2)]
+    6..=7 => by_thickness(edit rng)
+    else => by_count_and_weight(day, edit rng)
+  }
+
+  Order { food, tolerances }
+}
+
+fn by_thickness(edit rng: Rng) -> List<Tolerance> {
+  layers = [2, 4, 6, 8, 10][rng.below(5)]
+  [thickness(layers, 0), count(7 - layers / 2, 1)]
+}
+
+// These leave the thickness open, and the right one depends on how far the piece has tapered.
+fn by_count_and_weight(day: Day, edit rng: Rng) -> List<Tolerance> {
+  slices = 4 + rng.below(3)
+  [count(slices, 0), around(20 * slices, day)]
+}
+
+fn around(grams: Int, day: Day) -> Tolerance {
+  leeway = grams * day.leeway / 100
+  Tolerance { measure: :weight, low: grams - leeway, high: grams + leeway }
+}
+
+fn count(low: Int, spread: Int) -> Tolerance {
+  Tolerance { measure: :count, low, high: low + spread }
+}
+
+fn thickness(low: Int, spread: Int) -> Tolerance {
+  Tolerance { measure: :thickness, low, high: low + spread }
+}
