@@ -1,8 +1,11 @@
 // Orders and parcels that several files' tests use.
+import ./day { Arrival }
 import ./food { Food }
 import ./line { Person }
 import ./order { Order, Tolerance }
 import ./piece { Slice }
+import ./shop { Shop }
+import ./slicer { Run }
 
 pub fn slices(food: Food, thickness: Int, weights: [Int]) -> List<Slice> {
   weights.map(grams => Slice { piece_id: 0, food, thickness, grams, depth: 0.0, cut_at: 0 })
@@ -21,4 +24,25 @@ pub fn by_count(food: Food, count: Int) -> Order {
 
 pub fn wanting(food: Food, count: Int, patience: Int = 600) -> Person {
   Person { name: "Ada", looks: 0, order: by_count(food, count), patience }
+}
+
+pub fn shop_with(people: [Person]) -> Shop {
+  Shop(1, people.map(person => Arrival { at: 0, person }))
+}
+
+pub fn pass(edit shop: Shop, ticks: Int) {
+  for _ in 0..ticks { shop.tick() }
+}
+
+pub fn cut(edit shop: Shop, food: Food, count: Run) {
+  shop.clamp(food)
+  shop.run(count)
+  while shop.slicer.slices_to_cut > 0 { shop.tick() }
+}
+
+// Wraps whatever is on the first tray.
+pub fn serve(edit shop: Shop, number: Int) {
+  shop.weigh_all(0)
+  shop.wrap(number)
+  pass(edit shop, 25)
 }

@@ -1,0 +1,210 @@
+// One day behind the counter. The slicer and your hands work at the same time, and each does one
+// thing at once. A move that isn't possible just now does nothing.
+import ./clock { closing_time, seconds }
+import ./day { Arrival }
+import ./food { Food }
+import ./line { Line }
+import ./order { Fault }
+import ./slicer { Run, Slicer, Thickness }
+import ./stock { Stock, TrayNumber, tray_count }
+
+// How long a slice lasts on a tray.
+pub const shelf_life = seconds(25)
+
+// What your hands are busy with.
+pub table Chore         | ticks: Int {
+  wiping                | 40
+  clamping              | 10
+  wrapping(number: Int) | 25
+}
+
+pub type Happening =
+  | arrived(number: Int)
+  | bought(number: Int)
+  | refused(number: Int, fault: Fault)
+  | walked_out(number: Int)
+  | sliced
+  | clamped
+  | ran_out(Food)
+  | dried_out
+
+pub data Entry { at: Int, happening: Happening }
+
+pub type Shop {
+  pub readonly stock: Stock,
+  pub readonly line: Line,
+  pub readonly slicer: Slicer = Slicer {},
+  pub readonly now: Int = 0,
+  pub readonly chore: Chore? = none,
+  pub readonly chore_began: Int = 0,
+  pub readonly log: List<Entry> = [],
+  arrivals: List<Arrival>,
+}
+  // From the moment that another food is chosen, the blade is either clean or being wiped.
+  claim if @slicer.food is some(food) and @slicer.residue is some(residue) {
+    residue == food or @chore == :wiping
+  }
+
+pub fn Shop.new(seed: Int, take arrivals: List<Arrival>) -> Shop {
+  var shop = Shop { stock: Stock(seed), line: Line(), arrivals }
+  shop.let_customers_in()
+  shop
+}
+
+pub fn Shop.is_door_shut(self) -> Bool { @now >= closing_time }
+
+// Those who are inside when the door shuts can still be served.
+pub fn Shop.is_over(self) -> Bool {
+  @is_door_shut() and not @line.customers.any(customer => customer.is_waiting())
+}
+
+pub fn Shop.is_changing_food(self) -> Bool { @chore == :wiping or @chore == :clamping }
+
+pub fn Shop.wrapping_for(self) -> Int? {
+  if @chore is some(:wrapping(number)) { number } else { none }
+}
+
+// A run that's keyed in during a change of food starts when that's done.
+pub fn Shop.is_running(self) -> Bool { @slicer.slices_to_cut > 0 and not @is_changing_food() }
+
+pub fn Shop.is_stalled(self) -> Bool {
+  food = @slicer.food else return false
+  @is_running() and @stock.tray_for(food, @slicer.thickness) is none
+}
+
+pub fn Shop.is_cutting(self) -> Bool { @is_running() and not @is_stalled() }
+
+pub fn Shop.can_clamp(self, food: Food) -> Bool {
+  @slicer.food != food and @wrapping_for() is none and not @is_cutting()
+}
+
+pub fn Shop.clamp(edit self, food: Food) {
+  if not @can_clamp(food) { return }
+  @slicer = Slicer { food, residue: @slicer.residue, thickness: @slicer.thickness }
+  if @chore == :wiping { return }
+  @chore = if @slicer.needs_wipe_for(food) { :wiping } else { :clamping }
+  @chore_began = @now
+}
+
+pub fn Shop.set_dial(edit self, thickness: Thickness) {
+  if not @is_cutting() { @slicer.thickness = thickness }
+}
+
+// This replaces the run that's under way, so a count of 0 stops the slicer.
+pub fn Shop.run(edit self, count: Run) {
+  if @slicer.food is none { return }
+  @slicer.slices_to_cut = count
+  if count == 0 { @slicer.stroke = 0 }
+}
+
+// A parcel stays on the scale while it's being wrapped, and can't be changed.
+pub fn Shop.is_scale_free(self) -> Bool { @wrapping_for() is none }
+
+pub fn Shop.weigh_one(edit self, tray: TrayNumber) {
+  if @is_scale_free() { @stock.weigh_one(tray) }
+}
+
+pub fn Shop.weigh_all(edit self, tray: TrayNumber) {
+  if @is_scale_free() { @stock.weigh_all(tray) }
+}
+
+pub fn Shop.put_back(edit self) {
+  if @is_scale_free() { @stock.put_back() }
+}
+
+pub fn Shop.bin_scale(edit self) {
+  if @is_scale_free() { @stock.scrap_scale(:binned) }
+}
+
+pub fn Shop.bin_tray(edit self, tray: TrayNumber) { @stock.scrap_tray(tray, :binned) }
+
+pub fn Shop.can_wrap(self, number: Int) -> Bool {
+  @chore is none and not @stock.scale.is_empty() and @line.is_waiting(number)
+}
+
+pub fn Shop.wrap(edit self, number: Int) {
+  if not @can_wrap(number) { return }
+  @chore = :wrapping(number)
+  @chore_began = @now
+}
+
+pub fn Shop.tick(edit self) {
+  if @is_over() { return }
+  @now += 1
+  @run_slicer()
+  @work_on_chore()
+  @dry_slices()
+  @keep_customers_waiting()
+  @let_customers_in()
+  if @is_over() { @clear_the_bench() }
+}
+
+fn Shop.note(edit self, happening: Happening) { @log.push(Entry { at: @now, happening }) }
+
+fn Shop.run_slicer(edit self) {
+  food = @slicer.food else return
+  if @is_cutting() { @stroke(food) }
+}
+
+fn Shop.stroke(edit self, food: Food) {
+  // The blade never moves through one food with another still on it.
+  proved require @slicer.food == food and (@slicer.residue is none or @slicer.residue == food)
+
+  if not @slicer.move_carriage() { return }
+  @stock.cut(food, @slicer.thickness, @now)
+  @note(:sliced)
+  if @stock.open_piece(food).is_down_to_heel() {
+    @stock.replace_piece(food, @now)
+    @slicer = Slicer { residue: food, thickness: @slicer.thickness }
+    @note(:ran_out(food))
+  }
+}
+
+fn Shop.work_on_chore(edit self) {
+  chore = @chore else return
+  if @now < @chore_began + chore.ticks { return }
+  if chore == :wiping { @slicer.residue = none }
+  @chore = none
+  @chore_began = @now
+  match chore {
+    :wiping => @chore = :clamping
+    :clamping => @note(:clamped)
+    :wrapping(number) => @hand_over(number)
+  }
+}
+
+fn Shop.hand_over(edit self, number: Int) {
+  if @line.offer(number, @stock.scale) is some(fault) {
+    @stock.scrap_scale(:refused)
+    @note(:refused(number, fault))
+  } else {
+    @stock.sell_scale()
+    @note(:bought(number))
+  }
+}
+
+fn Shop.dry_slices(edit self) {
+  scraps_before = @stock.scraps.size
+  @stock.scrap_dried(@now - shelf_life)
+  if @stock.scraps.size > scraps_before { @note(:dried_out) }
+}
+
+fn Shop.keep_customers_waiting(edit self) {
+  numbers = @line.waiting().map(customer => customer.number)
+  @line.wait(@wrapping_for())
+  for number in numbers {
+    if not @line.is_waiting(number) { @note(:walked_out(number)) }
+  }
+}
+
+fn Shop.let_customers_in(edit self) {
+  while @arrivals.get(@line.customers.size) is some(arrival) and arrival.at <= @now {
+    number = @line.join(arrival.person)
+    @note(:arrived(number))
+  }
+}
+
+fn Shop.clear_the_bench(edit self) {
+  @stock.scrap_scale(:unsold)
+  for tray in 0..tray_count { @stock.scrap_tray(tray, :unsold) }
+}
