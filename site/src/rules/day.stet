@@ -5,14 +5,15 @@ import ./food { Food }
 import ./line { Person }
 import ./order { Order, Tolerance }
 
-// Patience is in seconds, and `leeway` is how far off a weight may be, in percent.
-pub table Day | label: Str  | customers: Int | patience: Int | leeway: Int | outlook: Str {
-  monday      | "Monday"    | 9              | 80            | 14          | "A quiet start, and nobody is in a hurry."
-  tuesday     | "Tuesday"   | 12             | 70            | 12          | "Some now want a slice count and a weight."
-  wednesday   | "Wednesday" | 15             | 65            | 11          | "Cut for two tickets before you wipe the blade."
-  thursday    | "Thursday"  | 18             | 60            | 10          | "Market day. The lunch rush reaches the door."
-  friday      | "Friday"    | 21             | 58            | 9           | "You can't serve them all in turn."
-  saturday    | "Saturday"  | 25             | 55            | 8           | "The whole town, and they watch the scale."
+// Patience is in seconds, `leeway` is how far off a weight may be in percent, and `goal` is the
+// takings in cents that earn three stars.
+pub table Day | label: Str  | customers: Int | patience: Int | leeway: Int | goal: Int {
+  monday      | "Monday"    | 11             | 85            | 14          | 4000
+  tuesday     | "Tuesday"   | 13             | 72            | 12          | 4800
+  wednesday   | "Wednesday" | 15             | 65            | 11          | 5600
+  thursday    | "Thursday"  | 18             | 60            | 10          | 6400
+  friday      | "Friday"    | 21             | 58            | 9           | 6800
+  saturday    | "Saturday"  | 25             | 55            | 8           | 7200
 }
 
 pub fn Day.next(self) -> Day? { Day.all.get(Int(self) + 1) }

@@ -1,0 +1,78 @@
+import ./line { Customer }
+import ./order { Order }
+import ./piece { Piece, Slice }
+import ./samples { pass, slices }
+import ./slicer { Run, Thickness }
+
+// These tests play whole days with a clerk who judges weights perfectly, at a person's pace.
+const thinking_time = 10
+
+type Habit = in_turn | combining
+
+fn choose(shop: Shop, habit: Habit) -> Customer? {
+  waiting = shop.line.waiting().filter(customer => customer.number != shop.wrapping_for())
+  alike = waiting.first_where(customer => customer.person.order.food == shop.slicer.residue)
+  if habit == :combining and alike is some(customer) { return customer }
+  waiting.first()
+}
+
+fn plan(order: Order, piece: Piece) -> (Thickness, Run) {
+  for thickness in reverse 2..=12 {
+    var rest = copy piece, parcel = List<Slice>()
+    for count in 1..=12 {
+      parcel.append(slices(order.food, thickness, [rest.cut(thickness)]))
+      if order.fault(parcel) is none { return (thickness, count) }
+    }
+  }
+
+  // No one run will do, so get through this stretch of the piece.
+  (12, 2)
+}
+
+fn fill(edit shop: Shop, customer: Customer) {
+  order = customer.person.order
+  while shop.slicer.food != order.food and not shop.can_clamp(order.food) { shop.tick() }
+  shop.clamp(order.food)
+  (thickness, count) = plan(order, shop.stock.open_piece(order.food))
+  pass(edit shop, thinking_time)
+  shop.set_dial(thickness)
+  shop.run(count)
+  while (shop.is_running() or shop.chore is not none) and not shop.is_over() { shop.tick() }
+  shop.weigh_all(0)
+  pass(edit shop, thinking_time)
+  if order.fault(shop.stock.scale) is none { shop.wrap(customer.number) }
+  shop.bin_scale()
+}
+
+fn play(day: Day, seed: Int, habit: Habit) -> Shop {
+  var shop = Shop(seed, day.arrivals(seed))
+  while not shop.is_over() {
+    pass(edit shop, thinking_time)
+    if choose(shop, habit) is some(customer) { fill(edit shop, customer) }
+  }
+
+  shop
+}
+
+fn ten_days(day: Day, habit: Habit) -> List<Totals> {
+  List.filled_by(10, seed => Totals(play(day, seed, habit)))
+}
+
+test "serving in turn offends nobody, and on Monday loses nobody" {
+  expect ten_days(:monday, :in_turn).all(totals => totals.served == 11 and totals.offended == 0)
+}
+
+test "on Saturday, combining orders serves more people and offends some" {
+  (fair, quick) = (ten_days(:saturday, :in_turn), ten_days(:saturday, :combining))
+  expect quick.sum(totals => totals.served) > fair.sum(totals => totals.served)
+  expect fair.all(totals => totals.offended == 0) and quick.all(totals => totals.offended > 0)
+}
+
+test "at closing, every customer and every gram is accounted for" {
+  shop = play(:friday, each(0..8), each(Habit.in_turn, Habit.combining))
+  (totals, rows) = (Totals(shop), accounts(shop.stock))
+  expect totals.served + totals.walkouts == Day.friday.customers
+  expect rows.all(row => row.sold + row.scraps + row.remaining == row.starting)
+  expect rows.sum(row => row.sold) == totals.grams_sold
+  expect Waste.all.sum(reason => grams_wasted(shop.stock, reason)) == totals.grams_scrapped
+}
