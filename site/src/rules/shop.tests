@@ -1,3 +1,4 @@
+import ./move { Move }
 import ./piece { weigh }
 import ./samples { cut, pass, serve, shop_with, wanting }
 
@@ -90,33 +91,13 @@ test "the day goes on after the door shuts, until the last customer has gone" {
   expect shop.is_over() and shop.stock.scraps.map(scrap => scrap.reason) == [:unsold]
 }
 
-type Move =
-  | clamp(Food)
-  | dial(Thickness)
-  | run(Run)
-  | weigh_one(TrayNumber)
-  | weigh_all(TrayNumber)
-  | bin(TrayNumber)
-  | put_back
-  | wrap(TrayNumber)
-
 test "whatever is pressed, customers get just what the stock counts as sold" (
   moves: List<(Move, u8)>,
 ) {
   var shop = shop_with([wanting(:ham, 1, patience: 5000), wanting(:ham, 2, patience: 5000)])
   cut(edit shop, :ham, 2)
   for (move, pause) in moves {
-    match move {
-      :clamp(food) => shop.clamp(food)
-      :dial(thickness) => shop.set_dial(thickness)
-      :run(count) => shop.run(count)
-      :weigh_one(tray) => shop.weigh_one(tray)
-      :weigh_all(tray) => shop.weigh_all(tray)
-      :bin(tray) => shop.bin_tray(tray)
-      :put_back => shop.put_back()
-      :wrap(number) => shop.wrap(number)
-    }
-
+    move.make(edit shop)
     pass(edit shop, pause % 40)
     expect shop.line.customers.sum(customer => customer.grams_bought()) == weigh(shop.stock.sold)
   }

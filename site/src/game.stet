@@ -1,0 +1,36 @@
+// The day that's being played, and the loop that moves it on.
+import router
+import ./rules/clock { ticks_per_second }
+import ./rules/day { Day }
+import ./rules/move { Move }
+import ./rules/shop { Shop }
+
+const tick_milliseconds = 1000.0 / F64(ticks_per_second)
+
+// A longer gap between frames is a hitch, which the customers shouldn't hold against the player.
+const longest_frame_milliseconds = 500.0
+
+pub var day = Day.monday
+pub var shop = new_shop(:monday)
+
+// An address that ends in ?seed=7 always brings the same pieces and customers.
+fn new_shop(today: Day) -> Shop {
+  week = u32.of(router.query("seed")?.to_int() else -1) else u32(Random.below(1_000_000))
+  seed = Int(week) * Day.all.size + Int(today)
+  Shop(seed, today.arrivals(seed))
+}
+
+pub fn play(move: Move) { move.make(edit @shop) }
+
+task keep_time {
+  var last_frame = await Window.next_frame(), unspent = 0.0
+  loop {
+    now = await Window.next_frame()
+    unspent += min(now - last_frame, longest_frame_milliseconds)
+    last_frame = now
+    while unspent >= tick_milliseconds {
+      unspent -= tick_milliseconds
+      @shop.tick()
+    }
+  }
+}
