@@ -19,9 +19,9 @@
   font-size: clamp(11px, min(1.25vw, 2.15vh), 24px);
 }
 
-.ham { --flesh: #ee9c9a; --pattern: #fde6dd; --rim: #fdeee0; --rind: #a5502a; --tag: #b8405a }
+.ham { --flesh: #ee9c9a; --pattern: #fde6dd; --rim: #fdeee0; --rind: #a5502a; --tag: #c2456a }
 .bacon { --flesh: #c54b48; --pattern: #fbe8da; --rim: #fbe8da; --rind: #7d3820; --tag: #74331d }
-.cheese { --flesh: #fadd7a; --pattern: #dca838; --rim: #f6cd5a; --rind: #dd9420; --tag: #936400 }
+.cheese { --flesh: #fadd7a; --pattern: #dca838; --rim: #f6cd5a; --rind: #dd9420; --tag: #f3c544; --on-tag: var(--ink) }
 
 .deli {
   display: flex;
@@ -36,7 +36,6 @@
   display: grid;
   flex: 1;
   grid-template-columns: 13rem minmax(0, 42rem) 12.5rem 19rem;
-  grid-template-rows: minmax(auto, 34rem);
   gap: 0.7rem;
   justify-content: center;
   padding: 0.8rem;
@@ -44,6 +43,8 @@
   box-shadow: inset 0 0.5rem 0.6rem -0.3rem #0006;
   user-select: none;
 }
+
+.bench > * { max-height: 34rem }
 
 .panel {
   display: grid;
@@ -62,3 +63,8 @@
 /* A drawing takes whatever room its panel has left. */
 .picture { position: relative }
 .picture > svg { position: absolute; inset: 0; width: 100%; height: 100% }
+
+@media (width < 900px) {
+  :root { font-size: clamp(13px, 2.1vw, 16px) }
+  .bench { grid-template-columns: minmax(0, 1fr); gap: 0.5rem; padding: 0.5rem }
+}

@@ -2,7 +2,9 @@
 import router
 import ./rules/clock { ticks_per_second }
 import ./rules/day { Day }
+import ./rules/line { Customer }
 import ./rules/move { Move }
+import ./rules/report { Totals }
 import ./rules/shop { Shop }
 
 const tick_milliseconds = 1000.0 / F64(ticks_per_second)
@@ -12,6 +14,16 @@ const longest_frame_milliseconds = 500.0
 
 pub var day = Day.monday
 pub var shop = new_shop(:monday)
+var chosen_number: Int? = none
+
+pub live totals = Totals(@shop)
+pub live waiting = @shop.line.waiting()
+
+// Whose parcel goes on the scale. That's the lowest number, unless the player has picked another.
+pub live customer =
+  waiting_with(@shop.wrapping_for()) else waiting_with(@chosen_number) else @waiting.first()
+
+fn waiting_with(number: Int?) -> Customer? { @waiting.first_where(other => other.number == number) }
 
 // An address that ends in ?seed=7 always brings the same pieces and customers.
 fn new_shop(today: Day) -> Shop {
@@ -21,6 +33,8 @@ fn new_shop(today: Day) -> Shop {
 }
 
 pub fn play(move: Move) { move.make(edit @shop) }
+
+pub fn choose(number: Int) { @chosen_number = number }
 
 task keep_time {
   var last_frame = await Window.next_frame(), unspent = 0.0

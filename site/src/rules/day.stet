@@ -21,9 +21,8 @@ pub fn Day.next(self) -> Day? { Day.all.get(Int(self) + 1) }
 pub data Arrival { at: Int, person: Person }
 
 const names: List<Text> = [
-  "Ada", "Bruno", "Chidi", "Dot", "Emeka", "Fran", "Gus", "Hana", "Ines", "Jun", "Kofi", "Lupe",
-  "Mags", "Nils", "Oona", "Priya", "Quinn", "Rosa", "Sal", "Tomek", "Uma", "Vito", "Wen", "Ximena",
-  "Yusuf", "Zelda",
+  "Ari", "Bo", "Chidi", "Dani", "Eden", "Fran", "Gabi", "Hao", "Indy", "Jun", "Kit", "Lupe", "Mika",
+  "Noor", "Olu", "Pat", "Quinn", "Robin", "Sal", "Toni", "Umi", "Val", "Wen", "Xan", "Yuki", "Ziv",
 ]
 
 // The day's customers, earliest first. The same seed always brings the same ones.

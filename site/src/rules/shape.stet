@@ -71,12 +71,12 @@ fn generate_seams(food: Food, length: F64, edit rng: Rng) -> List<Seam> {
 
 fn marbling(length: F64, edit rng: Rng) -> Seam {
   angle = between(edit rng, 0.0, tau)
-  distance = between(edit rng, 0.1, 0.7)
+  distance = between(edit rng, 0.25, 0.78)
   patch = Patch {
     x: distance * angle.cos(),
     y: distance * angle.sin(),
     radius_x: between(edit rng, 0.14, 0.42),
-    radius_y: between(edit rng, 0.015, 0.05),
+    radius_y: between(edit rng, 0.012, 0.04),
     tilt: angle + between(edit rng, 0.6, 2.2),
   }
 
@@ -114,9 +114,14 @@ pub fn Shape.girth(self, depth: F64) -> F64 {
     return ripple + 1.0 - (1.0 - @nose_girth) * (1.0 - depth / @widest_at).powi(2)
   }
 
-  // A cheese is a straight wedge, and meat narrows in a curve.
+  // A ham has a shoulder and a shank, bacon sags a little, and a cheese is a straight wedge.
   along = (depth - @widest_at) / (F64(@length) - @widest_at)
-  taper = if @food == :cheese { along } else { (1.0 - (along * pi).cos()) / 2.0 }
+  taper = match @food {
+    :ham => along - 0.08 * (along * tau).sin()
+    :bacon => along + 0.06 * (along * pi).sin()
+    :cheese => along
+  }
+
   ripple + 1.0 - (1.0 - @tail_girth) * taper
 }
 

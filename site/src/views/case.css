@@ -20,7 +20,7 @@
 .shelf[aria-pressed="true"] { border: 2px dashed var(--tag) }
 .shelf[aria-pressed="true"] svg { opacity: 0.25 }
 
-strong { color: var(--tag); font: 700 1.1rem var(--font-heading) }
+strong { justify-self: start; padding: 0 0.4rem; border-radius: 0.3rem; background: var(--tag); color: var(--on-tag, #fff); font: 700 1.05rem/1.35 var(--font-heading) }
 .weight { font: 0.85rem/1.6 var(--font-mono) }
 .picture, small { grid-column: 1 / -1 }
 .picture { min-height: 3.4rem }

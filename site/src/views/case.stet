@@ -27,8 +27,8 @@ view Shelf(food: Food) {
     <strong>{food.label}</strong>
     <span class="weight">{words.grams(@piece.remaining_grams)}</span>
     <span class="picture">
-      <svg viewBox="-245 -140 320 165" aria-hidden="true">
-        <path class="board" d="M-262 19h222l106 -34h-222z"/>
+      <svg viewBox="-262 -140 340 165" aria-hidden="true">
+        <path class="board" d="M-252 19h212l106 -34h-212z"/>
         <Joint shape={@piece.shape} depth={@piece.depth()}/>
       </svg>
     </span>

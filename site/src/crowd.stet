@@ -1,0 +1,64 @@
+// Who can be seen at the counter, how they look and what they're saying.
+import ./art/portrait { Mood }
+import ./rules/clock { seconds }
+import ./rules/line { Customer }
+import ./rules/order { Order }
+import ./rules/shop { Happening, Shop }
+import ./words
+
+const remark_ticks = seconds(3)
+
+// Someone who's done stays this long to have their say. views/counter.css sees them out in it.
+const parting_ticks = seconds(2)
+
+const thanks: List<Text> = ["Lovely, thanks!", "Just the thing.", "Perfect!", "See you next week."]
+
+const farewells: List<Text> = [
+  "I give up.", "Forget it!", "I'll miss my bus.", "Supermarket it is.",
+]
+
+pub data Figure { customer: Customer, mood: Mood, remark: Text? }
+
+pub fn figures(shop: Shop) -> List<Figure> {
+  recent = shop.log.filter(entry => shop.now - entry.at < remark_ticks)
+  var seen = List<Figure>()
+  for customer in shop.line.customers {
+    cause = recent.last_where(entry => remark(customer, entry.happening) is not none)
+    is_parting = cause is some(entry) and shop.now - entry.at < parting_ticks
+    if customer.is_waiting() or is_parting {
+      said = if cause is some(entry) { remark(customer, entry.happening) } else { none }
+      seen.push(Figure { customer, mood: mood(customer), remark: said })
+    }
+  }
+
+  seen
+}
+
+fn mood(customer: Customer) -> Mood {
+  if customer.is_offended() { return :cross }
+  if customer.status is :served(_) { return :pleased }
+  if customer.patience_left < seconds(15) { return :cross }
+  if customer.patience_left < seconds(35) { :restless } else { :content }
+}
+
+fn remark(customer: Customer, happening: Happening) -> Text? {
+  own = customer.number
+  match happening {
+    :arrived(number) if number == own => request(customer.person.order)
+    :bought(number) if number == own and customer.is_offended() => "About time."
+    :bought(number) if number == own => thanks[own % thanks.size]
+    :bought(number) if customer.passed_over_by.has(number) => "I was before No. {number}!"
+    :refused(number, fault) if number == own => "{words.complaint(fault)}!"
+    :walked_out(number) if number == own => farewells[own % farewells.size]
+    else => none
+  }
+}
+
+fn request(order: Order) -> Text {
+  asked = order.tolerances[0]
+  match asked.measure {
+    :weight => "{(asked.low + asked.high) / 2} g of {order.food.name}?"
+    :count => "{asked.low} slices of {order.food.name}."
+    :thickness => "{order.food.label}, {words.dial(asked.low)} mm exactly."
+  }
+}

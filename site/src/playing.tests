@@ -1,0 +1,30 @@
+// Steps that the page tests share. They all play this Monday:
+//
+//   No. 1  bacon  151–199 g   1.5–3 mm  78 s of patience
+//   No. 2  ham    86–114 g    2–3.5 mm  84 s
+//   No. 3  bacon  5–6 slices  2 mm      88 s
+//
+// The bacon weighs 608 g, and its 2 mm slices weigh 19, 20, 20, 19, 19, 19, 18, 18, 18, 18, 17, 17…
+// The ham weighs 1,197 g, and its 2 mm slices weigh 20, 23, 23, 26, 26…
+import test_tabs { BrowserTab, css, open_tab, wait }
+
+pub fn open_shop() -> BrowserTab {
+  tab = open_tab("/?seed=6")
+  tab.set_frame_rate(10)
+  tab
+}
+
+// Keys in a run, and waits long enough for the slicer to clamp and cut it, though not to wipe.
+pub fn cut(tab: BrowserTab, food: Str, count: Int) {
+  tab.click("Clamp the {food}")
+  tab.click("Cut {count}")
+  wait(1600ms + 800ms * count)
+}
+
+pub fn wrap(tab: BrowserTab) {
+  tab.click(css(".wrap"))
+  wait(3s)
+}
+
+// The sign's figures for the line, walkouts, scraps and takings.
+pub fn sign(tab: BrowserTab) -> List<Text> { tab.texts(css(".sign dd"))[1..] }

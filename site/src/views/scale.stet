@@ -1,0 +1,119 @@
+// The scale, where a parcel is checked against a ticket and wrapped.
+import icons { Icon }
+import ../art/weighing { FanScale }
+import ../game
+import ../rules/line { Customer }
+import ../rules/order { Measure, Order }
+import ../rules/piece { Slice, weigh }
+import ../words
+
+live parcel = game.shop.stock.scale
+live can_change = game.shop.is_scale_free() and not @parcel.is_empty()
+
+pub view Scale() {
+  <section class="panel scale" aria-label="The scale">
+    <header>
+      <strong>
+        if game.customer is some(customer) {
+          "For {customer.person.name}, No. {customer.number}"
+        } else {
+          "The scale"
+        }
+      </strong>
+      <output aria-label="Weight on the scale">{words.grams(weigh(@parcel))}</output>
+    </header>
+    <div class="picture">
+      <FanScale
+        slices={@parcel}
+        pieces={game.shop.stock.pieces}
+        wanted={game.customer?.person.order.tolerance(:weight)}
+        is_wrapping={not game.shop.is_scale_free()}
+      />
+    </div>
+    <ul class="checks">
+      if game.customer is some(customer) { <Checks order={customer.person.order}/> }
+    </ul>
+    <div class="buttons">
+      <button
+        disabled={not @can_change or game.shop.stock.tray_for_top_slice() is none}
+        on.click={game.play(:put_back)}
+      >
+        "Put 1 back"
+      </button>
+      <button
+        aria-label="Scrap what's on the scale"
+        disabled={not @can_change}
+        on.click={game.play(:bin_scale)}
+      >
+        <Icon name={icons.trash}/>
+      </button>
+      if game.customer is some(customer) {
+        <WrapButton customer={customer}/>
+      } else {
+        <button class="wrap" disabled><b>"Wrap"</b></button>
+      }
+    </div>
+  </section>
+}
+
+view Checks(order: Order) {
+  live stray = @parcel.first_where(slice => slice.food != order.food)
+
+  <Check
+    is_met={@stray is none}
+    reading={if @stray is some(slice) { "has {slice.food.name}" } else { "" }}
+  >
+    {order.food.label}
+  </Check>
+  for tolerance in order.tolerances {
+    <Check is_met={tolerance.fault(@parcel) is none} reading={reading(tolerance.measure, @parcel)}>
+      "{words.measure(tolerance.measure)} {words.tolerance(tolerance)}"
+    </Check>
+  }
+}
+
+view Check(is_met: Bool, reading: Str, children: view()) {
+  if @parcel.is_empty() {
+    <li><Icon name={icons.circle_dashed}/><span>children()</span></li>
+  } else {
+    <li class={if is_met { "met" } else { "unmet" }}>
+      <Icon name={if is_met { icons.circle_check } else { icons.circle_x }}/>
+      <span>children()</span>
+      <b>{reading}</b>
+    </li>
+  }
+}
+
+fn reading(measure: Measure, slices: [Slice]) -> Text {
+  values: List<Int> = match measure {
+    :weight => [weigh(slices)]
+    :count => [slices.size]
+    :thickness => slices.map(slice => slice.thickness)
+  }
+
+  words.span(measure, values.min() else 0, values.max() else 0)
+}
+
+view WrapButton(customer: Customer) {
+  live fault = customer.person.order.fault(@parcel)
+  live ahead = game.waiting.count(other => other.number < customer.number)
+
+  <button
+    class="wrap"
+    class.doomed={@fault is not none}
+    class.rude={@ahead > 0}
+    disabled={not game.shop.can_wrap(customer.number)}
+    on.click={game.play(:wrap(customer.number))}
+  >
+    <b>
+      if game.shop.is_scale_free() { "Wrap for No. {customer.number}" } else { "Wrapping…" }
+    </b>
+    if @fault is some(fault) and fault != :empty {
+      <small>"Will refuse: {words.complaint(fault).lower_ascii()}"</small>
+    } else if @ahead > 0 {
+      <small>"Passes over {@ahead.with_noun("person", "people")}"</small>
+    } else if game.shop.is_changing_food() {
+      <small>"Your hands are busy"</small>
+    }
+  </button>
+}

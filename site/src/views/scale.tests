@@ -1,0 +1,83 @@
+import test_tabs { css, wait }
+import ../playing { cut, open_shop, sign, wrap }
+
+with test_tabs
+
+test "a parcel within its tolerances is paid for by weight, with a tip" {
+  tab = open_shop()
+  cut(tab, "bacon", 8)
+  expect tab.texts(css(".contents")) == ["8 × 2 mm bacon 152 g"]
+  expect tab.texts(css(".shelf .weight")) == ["1,197 g", "456 g", "757 g"]
+  expect tab.texts(css(".forecast")) == ["Next slice 18 g · suits Nos. 1, 3"]
+  tab.click("Weigh all of tray 1")
+  expect tab.texts(css(".met")) == ["Bacon", "Weight 151–199 g 152 g", "Cut 1.5–3 mm 2 mm"]
+  wrap(tab)
+
+  // That's $4.86, and a tip of 40% of it for the 67.6 of 78 seconds that were left.
+  expect tab.texts(css(".stamp")) == ["+$6.54"]
+  expect sign(tab) == ["2", "0", "0 g", "$6.54"]
+  expect not tab.is_visible("Passed over") and tab.is_visible("Wrap for No. 2")
+}
+
+test "a light parcel is flagged, refused and scrapped" {
+  tab = open_shop()
+  cut(tab, "bacon", 8)
+  tab.click("Weigh all of tray 1")
+  tab.click("Put 1 back")
+  expect tab.texts(css(".unmet")) == ["Weight 151–199 g 134 g"]
+  expect tab.is_visible("Will refuse: too light")
+  wrap(tab)
+  expect tab.texts(css(".remark")) == ["Too light!"]
+  expect sign(tab) == ["3", "0", "134 g", "−$2.14"]
+}
+
+test "serving No. 2 first offends No. 1 and not No. 3" {
+  tab = open_shop()
+  cut(tab, "ham", 4)
+  tab.click("Weigh all of tray 1")
+  expect tab.is_visible("Will refuse: wrong food")
+  tab.click(css("#customer-2 .ticket"))
+  expect tab.is_visible("Passes over 1 person")
+  wrap(tab)
+  expect tab.texts(css("#customer-1 .remark")) == ["I was before No. 2!"]
+  expect tab.texts(css(".grudge")) == ["Passed over"] and tab.count(css("#customer-1 .grudge")) == 1
+  expect tab.texts(css(".patience")) == ["63 s", "81 s"]
+}
+
+test "a parcel goes to whoever it was wrapped for, while the slicer runs on" {
+  tab = open_shop()
+  cut(tab, "bacon", 8)
+  tab.click("Weigh all of tray 1")
+  tab.click(css(".wrap"))
+  tab.click(css("#customer-3 .ticket"))
+  tab.click("Cut 2")
+  wait(2s)
+  expect tab.texts(css(".contents")) == ["2 × 2 mm bacon 36 g"]
+  expect tab.is_disabled(css(".wrap")) and tab.is_disabled("Weigh 1 from tray 1")
+  expect tab.is_disabled("Clamp the ham") and tab.is_disabled("Put 1 back")
+  wait(1s)
+  expect tab.count(css("#customer-1 .paid")) == 1 and tab.is_visible("Wrap for No. 3")
+}
+
+test "the scale draws its slices, its needle and the wanted weight" {
+  tab = open_shop()
+  cut(tab, "ham", 3)
+  for _ in 0..2 { tab.click("Weigh 1 from tray 1") }
+  tab.click(css("#customer-2 .ticket"))
+  expect tab.texts(css("output")) == ["46 g"]
+  expect tab.count(css(".scale .slice")) == 2 and tab.count(css(".tray .slice")) == 1
+
+  // A gram is 0.4° on from −50°, so the band runs from −15.6° to −4.4°.
+  expect (tab.attribute(css(".needle"), "style") else "").contains("-31.6deg")
+  expect tab.attribute(css(".wanted"), "d") == "M-33.6 -120.4A125 125 0 0 1 -9.6 -124.6"
+}
+
+test "slices become scraps when they're thrown away or dry out" {
+  tab = open_shop()
+  cut(tab, "ham", 2)
+  tab.click("Weigh 1 from tray 1")
+  tab.click("Scrap what's on the scale")
+  expect sign(tab)[2] == "23 g" and tab.is_visible("Dry in 24 s")
+  wait(24s)
+  expect sign(tab)[2..] == ["43 g", "−$0.60"] and tab.is_visible("Tray 1")
+}
