@@ -10,6 +10,7 @@
   --ink: #2f2620;
   --faded: #665a4d;
   --good: #1e7a48;
+  --wood: repeating-linear-gradient(#c99a62 0 3.4rem, #b8874f 0 3.5rem, #d1a46d 0 6.4rem, #b8874f 0 6.5rem);
   --lift: 0 2px 5px #2a160640;
   --font-heading: "Iowan Old Style", Georgia, "Liberation Serif", serif;
   --font-mono: ui-monospace, Menlo, Consolas, "Liberation Mono", monospace;
@@ -39,7 +40,7 @@
   gap: 0.7rem;
   justify-content: center;
   padding: 0.8rem;
-  background: repeating-linear-gradient(#c99a62 0 3.4rem, #b8874f 0 3.5rem, #d1a46d 0 6.4rem, #b8874f 0 6.5rem);
+  background: var(--wood);
   box-shadow: inset 0 0.5rem 0.6rem -0.3rem #0006;
   user-select: none;
 }
@@ -60,6 +61,10 @@
 .panel > header strong { font: 700 1.1rem var(--font-heading) }
 .panel > header span { overflow: hidden; font-size: 0.9rem; text-overflow: ellipsis }
 
+/* The one button that moves the game on. */
+.call { height: 3.2rem; border: 0; background: var(--red); box-shadow: var(--lift); color: #fff; font: 700 1.35rem var(--font-heading) }
+.call:hover { background: #d0362f }
+
 /* A drawing takes whatever room its panel has left. */
 .picture { position: relative }
 .picture > svg { position: absolute; inset: 0; width: 100%; height: 100% }
@@ -67,4 +72,5 @@
 @media (width < 900px) {
   :root { font-size: clamp(13px, 2.1vw, 16px) }
   .bench { grid-template-columns: minmax(0, 1fr); gap: 0.5rem; padding: 0.5rem }
+  .bench > * { max-height: none }
 }

@@ -34,7 +34,7 @@ pub fn figures(shop: Shop) -> List<Figure> {
   seen
 }
 
-fn mood(customer: Customer) -> Mood {
+pub fn mood(customer: Customer) -> Mood {
   if customer.is_offended() { return :cross }
   if customer.status is :served(_) { return :pleased }
   if customer.patience_left < seconds(15) { return :cross }

@@ -12,6 +12,9 @@ const tick_milliseconds = 1000.0 / F64(ticks_per_second)
 // A longer gap between frames is a hitch, which the customers shouldn't hold against the player.
 const longest_frame_milliseconds = 500.0
 
+pub type Phase = opening | serving | closed
+
+pub var phase = Phase.opening
 pub var day = Day.monday
 pub var shop = new_shop(:monday)
 var chosen_number: Int? = none
@@ -32,13 +35,26 @@ fn new_shop(today: Day) -> Shop {
   Shop(seed, today.arrivals(seed))
 }
 
-pub fn play(move: Move) { move.make(edit @shop) }
+pub fn prepare(today: Day) {
+  @day = today
+  @shop = new_shop(today)
+  @chosen_number = none
+  @phase = :opening
+}
+
+pub fn open() { @phase = :serving }
+
+pub fn play(move: Move) {
+  if @phase == :serving { move.make(edit @shop) }
+}
 
 pub fn choose(number: Int) { @chosen_number = number }
 
 task keep_time {
+  run while @phase == :serving
+
   var last_frame = await Window.next_frame(), unspent = 0.0
-  loop {
+  while not @shop.is_over() {
     now = await Window.next_frame()
     unspent += min(now - last_frame, longest_frame_milliseconds)
     last_frame = now
@@ -47,4 +63,8 @@ task keep_time {
       @shop.tick()
     }
   }
+
+  // The last customer gets to say goodbye.
+  await sleep(1500ms)
+  @phase = :closed
 }

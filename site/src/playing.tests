@@ -11,6 +11,7 @@ import test_tabs { BrowserTab, css, open_tab, wait }
 pub fn open_shop() -> BrowserTab {
   tab = open_tab("/?seed=6")
   tab.set_frame_rate(10)
+  tab.click("Open the shop")
   tab
 }
 
@@ -28,3 +29,8 @@ pub fn wrap(tab: BrowserTab) {
 
 // The sign's figures for the line, walkouts, scraps and takings.
 pub fn sign(tab: BrowserTab) -> List<Text> { tab.texts(css(".sign dd"))[1..] }
+
+pub fn wait_for_closing(tab: BrowserTab) {
+  tab.set_frame_rate(2)
+  wait(5m)
+}

@@ -50,9 +50,12 @@ pub fn goals(day: Day) -> List<Int> { [day.goal / 2, day.goal * 3 / 4, day.goal]
 
 pub fn stars(day: Day, takings: Int) -> Int { goals(day).count(goal => takings >= goal) }
 
+expect [1999, 2000, 2999, 3000, 3999, 4000].map(cents => stars(:monday, cents))
+  == [0, 1, 1, 2, 2, 3]
+
 // Where a piece's grams went, once the bench has been cleared. Each figure is weighed by itself,
 // and none is worked out from the others.
-pub data Account { id: Int, name: Text, sold: Int, scraps: Int, remaining: Int, starting: Int }
+pub data Account { name: Text, sold: Int, scraps: Int, remaining: Int, starting: Int }
 pub Account is fields.Fields
 
 pub fn accounts(stock: Stock) -> List<Account> {
@@ -63,7 +66,6 @@ fn account(stock: Stock, id: Int) -> Account {
   piece = stock.pieces[id]
   food = piece.shape.food
   Account {
-    id,
     name: "{food.label} {1 + stock.pieces[..id].count(other => other.shape.food == food)}",
     sold: weigh(stock.sold.filter(slice => slice.piece_id == id)),
     scraps: scrapped(stock, scrap => scrap.slice.piece_id == id),

@@ -205,6 +205,7 @@ fn Shop.let_customers_in(edit self) {
 }
 
 fn Shop.clear_the_bench(edit self) {
+  @run(0)
   @stock.scrap_scale(:unsold)
   for tray in 0..tray_count { @stock.scrap_tray(tray, :unsold) }
 }
