@@ -33,6 +33,12 @@
   touch-action: manipulation;
 }
 
+.paused :is(.counter, .bench) * { animation-play-state: paused !important }
+
+@media (prefers-reduced-motion: reduce) {
+  .deli * { animation: none !important; transition: none !important }
+}
+
 .bench {
   display: grid;
   flex: 1;

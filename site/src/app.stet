@@ -1,16 +1,28 @@
+import widgets/shortcuts
 import ./art/foods { Paints }
 import ./game
+import ./keys
 import ./views/case { Case }
 import ./views/closing { Closing }
 import ./views/counter { Counter }
 import ./views/opening { Opening }
+import ./views/pause { Pause }
 import ./views/scale { Scale }
 import ./views/sign { Sign }
 import ./views/station { Station }
 import ./views/trays { Trays }
 
 view Page() {
-  <main class="deli light">
+  var listener = shortcuts.Listener()
+
+  <main
+    class="deli light"
+    class.paused={game.phase == :paused}
+    on.keydown={
+      if game.phase != :serving { return }
+      if @listener.press(event, keys.commands) is some(shortcut) { keys.run(shortcut) }
+    }
+  >
     <Paints/>
     <Sign/>
     if game.phase == :closed {
@@ -28,5 +40,6 @@ view Page() {
         }
       </div>
     }
+    if game.phase == :paused { <Pause/> }
   </main>
 }

@@ -1,5 +1,5 @@
 import test_tabs { css, wait }
-import ./playing { open_shop }
+import ./playing { cut, open_shop, sign }
 
 with test_tabs
 
@@ -39,4 +39,36 @@ test "someone who's left waiting grows cross, and walks out" {
   expect tab.is_visible("Walked out")
   wait(2s)
   expect tab.count(css("#customer-1")) == 0 and tab.texts(css(".sign dd"))[2] == "1"
+}
+
+test "a break, or leaving the tab, holds the slicer and the line where they were" {
+  tab = open_shop()
+  tab.click("Clamp the ham")
+  tab.click("Cut 3")
+  wait(2200ms)
+  if each(true, false) {
+    tab.click("Pause")
+  } else {
+    tab.hide()
+    tab.show()
+  }
+
+  wait(10m)
+  tab.press("0")
+  tab.click("Back to work")
+  expect tab.is_visible("Slicing, 2 to go") and tab.texts(css(".patience"))[0] == "76 s"
+  wait(2s)
+  expect tab.texts(css(".contents")) == ["3 × 2 mm ham 66 g"]
+}
+
+test "a day that's given up in the middle of a wrap leaves nothing behind" {
+  tab = open_shop()
+  cut(tab, "bacon", 8)
+  tab.click("Weigh all of tray 1")
+  for button in ["Wrap for No. 1", "Pause", "Give up the day", "Open the shop"] {
+    tab.click(button)
+  }
+
+  wait(4s)
+  expect sign(tab) == ["3", "0", "0 g", "$0.00"] and tab.texts(css("output")) == ["0 g"]
 }

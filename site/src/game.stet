@@ -12,7 +12,7 @@ const tick_milliseconds = 1000.0 / F64(ticks_per_second)
 // A longer gap between frames is a hitch, which the customers shouldn't hold against the player.
 const longest_frame_milliseconds = 500.0
 
-pub type Phase = opening | serving | closed
+pub type Phase = opening | serving | paused | closed
 
 pub var phase = Phase.opening
 pub var day = Day.monday
@@ -22,9 +22,11 @@ var chosen_number: Int? = none
 pub live totals = Totals(@shop)
 pub live waiting = @shop.line.waiting()
 
-// Whose parcel goes on the scale. That's the lowest number, unless the player has picked another.
-pub live customer =
-  waiting_with(@shop.wrapping_for()) else waiting_with(@chosen_number) else @waiting.first()
+// The ticket that's lit. That's the lowest number, unless the player has chosen another.
+pub live picked = waiting_with(@chosen_number) else @waiting.first()
+
+// Whose parcel is on the scale. The next ticket can be picked while this one's is being wrapped.
+pub live customer = waiting_with(@shop.wrapping_for()) else @picked
 
 fn waiting_with(number: Int?) -> Customer? { @waiting.first_where(other => other.number == number) }
 
@@ -43,6 +45,10 @@ pub fn prepare(today: Day) {
 }
 
 pub fn open() { @phase = :serving }
+
+pub fn pause() {
+  if @phase == :serving { @phase = :paused }
+}
 
 pub fn play(move: Move) {
   if @phase == :serving { move.make(edit @shop) }
@@ -67,4 +73,11 @@ task keep_time {
   // The last customer gets to say goodbye.
   await sleep(1500ms)
   @phase = :closed
+}
+
+task pause_when_away {
+  run while @phase == :serving
+
+  await Window.wait_for(["blur", "visibilitychange"])
+  pause()
 }

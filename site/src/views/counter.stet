@@ -32,7 +32,7 @@ view Ticket(customer: Customer) {
 
   <button
     class="plain ticket {@order.food.name}"
-    aria-pressed={game.customer?.number == customer.number}
+    aria-pressed={game.picked?.number == customer.number}
     disabled={not customer.is_waiting()}
     on.click={game.choose(customer.number)}
   >

@@ -16,6 +16,10 @@ dt { color: inherit; font-size: 0.72rem; line-height: 1.2; opacity: 0.8 }
 dd { margin: 0; font: 700 1.2rem/1.2 var(--font-mono) }
 .clock { min-width: 8rem }
 
+.switches { display: flex; gap: 0.4rem }
+button { height: 2rem; min-height: 0; padding: 0 0.6rem; border: 1px solid #fff5; background: none; color: inherit }
+button:enabled:hover { background: #fff2 }
+
 @media (width < 900px) {
   .sign { column-gap: 0.5rem }
   h1 { font-size: 1.25rem }

@@ -1,4 +1,5 @@
 // The sign over the counter, with the clock and the till.
+import icons { Icon }
 import ../game
 import ../rules/clock { closing_time, time_of_day }
 import ../words
@@ -22,5 +23,10 @@ pub view Sign() {
       <div><dt>"Scraps"</dt><dd>{words.grams(game.totals.grams_scrapped)}</dd></div>
       <div class="till"><dt>"Takings"</dt><dd>{words.money(game.totals.takings())}</dd></div>
     </dl>
+    <div class="switches">
+      <button disabled={game.phase != :serving} on.click={game.pause()}>
+        <Icon name={icons.pause}/>"Pause"
+      </button>
+    </div>
   </header>
 }

@@ -1,0 +1,3 @@
+.pause { width: min(46rem, 94vw); max-width: none; background: var(--paper) }
+h2 { color: var(--green); font: 700 1.8rem var(--font-heading) }
+.pause :global(dl.shortcuts) { display: grid; grid-template-columns: repeat(auto-fit, minmax(12rem, 1fr)); gap: 0.2rem 2rem }
