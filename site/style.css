@@ -39,6 +39,17 @@
   .deli * { animation: none !important; transition: none !important }
 }
 
+.advice {
+  display: grid;
+  place-items: center;
+  height: 1.8rem;
+  margin: 0;
+  padding: 0 0.5rem;
+  background: #fff1c4;
+  font: italic 1.05rem/1.1 var(--font-heading);
+  text-align: center;
+}
+
 .bench {
   display: grid;
   flex: 1;
@@ -79,4 +90,5 @@
   :root { font-size: clamp(13px, 2.1vw, 16px) }
   .bench { grid-template-columns: minmax(0, 1fr); gap: 0.5rem; padding: 0.5rem }
   .bench > * { max-height: none }
+  .advice { height: 2.4rem; font-size: 0.95rem }
 }

@@ -1,4 +1,5 @@
 import widgets/shortcuts
+import ./advice { advice }
 import ./art/foods { Paints }
 import ./game
 import ./keys
@@ -29,6 +30,7 @@ view Page() {
       <Closing/>
     } else {
       <Counter/>
+      if game.phase != :opening { <p class="advice">{advice(game.shop, game.customer)}</p> }
       <div class="bench">
         if game.phase == :opening {
           <Opening/>
