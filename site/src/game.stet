@@ -6,6 +6,7 @@ import ./rules/line { Customer }
 import ./rules/move { Move }
 import ./rules/report { Totals }
 import ./rules/shop { Shop }
+import ./saved
 
 const tick_milliseconds = 1000.0 / F64(ticks_per_second)
 
@@ -69,6 +70,8 @@ task keep_time {
       @shop.tick()
     }
   }
+
+  saved.record(@day, @totals.takings())
 
   // The last customer gets to say goodbye.
   await sleep(1500ms)

@@ -15,6 +15,7 @@ li::marker { color: var(--red); font-weight: 700 }
 .days button:hover { border-color: var(--green) }
 .days button[aria-pressed="true"] { background: var(--green); color: var(--paper) }
 .days b { font: 700 1.2rem var(--font-heading) }
+.days :global(.stars) { font-size: 1.4rem }
 .days small { color: inherit; font-weight: 400 }
 
 @media (width < 900px) {

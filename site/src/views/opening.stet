@@ -3,7 +3,10 @@ import ../art/foods { Joint }
 import ../game
 import ../rules/day { Day }
 import ../rules/food { Food }
+import ../rules/report
+import ../saved
 import ../words
+import ./stars { Stars }
 
 table outlook(day: Day) -> Str {
   :monday    => "A gentle start, and nobody is in a hurry."
@@ -30,7 +33,14 @@ pub view Opening() {
             on.click={game.prepare(day)}
           >
             <b>{day.label}</b>
-            <small>"{day.customers} customers"</small>
+            <Stars count={report.stars(day, saved.best(day) else 0)}/>
+            <small>
+              if saved.best(day) is some(best) {
+                "Best {words.money(best)}"
+              } else {
+                "{day.customers} customers"
+              }
+            </small>
           </button>
         }
       </div>

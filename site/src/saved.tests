@@ -1,0 +1,25 @@
+import test_tabs { css, open_tab }
+import ./playing { cut, open_shop, wait_for_closing, wrap }
+
+with test_tabs
+
+test "a day's best takings outlast a worse try and a reload" {
+  tab = open_shop()
+  cut(tab, "bacon", 8)
+  tab.click("Weigh all of tray 1")
+  wrap(tab)
+  wait_for_closing(tab)
+  for button in ["Try Monday again", "Open the shop"] { tab.click(button) }
+  wait_for_closing(tab)
+  expect tab.texts(css(".total")) == ["Takings $0.00"]
+  tab.reload()
+  expect tab.texts(css(".days small"))[..2] == ["Best $6.54", "13 customers"]
+}
+
+test "each day shows the stars that its best takings earned" {
+  tab = open_tab("/")
+  tab.store(:local, "records", `{"takings":{"monday":4000,"tuesday":4000}}`)
+  expect tab.count(css("[aria-label=Monday] .earned")) == 3
+  expect tab.count(css("[aria-label=Tuesday] .earned")) == 2
+  expect tab.count(css(".earned")) == 5
+}
