@@ -7,6 +7,7 @@ import ./rules/move { Move }
 import ./rules/report { Totals }
 import ./rules/shop { Shop }
 import ./saved
+import ./sound
 
 const tick_milliseconds = 1000.0 / F64(ticks_per_second)
 
@@ -57,6 +58,12 @@ pub fn play(move: Move) {
 
 pub fn choose(number: Int) { @chosen_number = number }
 
+fn tick() {
+  heard = @shop.log.size
+  @shop.tick()
+  for entry in @shop.log[heard..] { sound.play(entry.happening) }
+}
+
 task keep_time {
   run while @phase == :serving
 
@@ -67,7 +74,7 @@ task keep_time {
     last_frame = now
     while unspent >= tick_milliseconds {
       unspent -= tick_milliseconds
-      @shop.tick()
+      tick()
     }
   }
 

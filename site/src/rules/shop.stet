@@ -25,7 +25,7 @@ pub type Happening =
   | walked_out(number: Int)
   | sliced
   | clamped
-  | ran_out(Food)
+  | ran_out
   | dried_out
 
 pub data Entry { at: Int, happening: Happening }
@@ -156,7 +156,7 @@ fn Shop.stroke(edit self, food: Food) {
   if @stock.open_piece(food).is_down_to_heel() {
     @stock.replace_piece(food, @now)
     @slicer = Slicer { residue: food, thickness: @slicer.thickness }
-    @note(:ran_out(food))
+    @note(:ran_out)
   }
 }
 

@@ -2,6 +2,7 @@
 import icons { Icon }
 import ../game
 import ../rules/clock { closing_time, time_of_day }
+import ../sound
 import ../words
 
 pub view Sign() {
@@ -24,6 +25,9 @@ pub view Sign() {
       <div class="till"><dt>"Takings"</dt><dd>{words.money(game.totals.takings())}</dd></div>
     </dl>
     <div class="switches">
+      <button aria-label="Sound" aria-pressed={sound.is_on} on.click={sound.toggle()}>
+        <Icon name={if sound.is_on { icons.volume_2 } else { icons.volume_x }}/>
+      </button>
       <button disabled={game.phase != :serving} on.click={game.pause()}>
         <Icon name={icons.pause}/>"Pause"
       </button>
