@@ -11,6 +11,9 @@ import test_tabs { BrowserTab, css, open_tab, wait }
 pub fn open_shop() -> BrowserTab {
   tab = open_tab("/?seed=6")
   tab.set_frame_rate(10)
+
+  // Sound would move a test to Chromium, which is far slower at playing a whole day.
+  tab.click("Sound")
   tab.click("Open the shop")
   tab
 }

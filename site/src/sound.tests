@@ -1,4 +1,5 @@
-import test_tabs { open_tab }
+import test_tabs { css, open_tab }
+import ./playing { cut, open_shop, wrap }
 
 test "the sound stays off after a reload" with test_tabs {
   tab = open_tab("/")
@@ -6,4 +7,14 @@ test "the sound stays off after a reload" with test_tabs {
   tab.click("Sound")
   tab.reload()
   expect tab.attribute("Sound", "aria-pressed") == "false"
+}
+
+test "an order can be served with the sound on" with test_tabs {
+  set_time_limit(120s)
+  tab = open_shop()
+  tab.click("Sound")
+  cut(tab, "bacon", 8)
+  tab.click("Weigh all of tray 1")
+  wrap(tab)
+  expect tab.count(css(".paid")) == 1
 }
