@@ -72,3 +72,13 @@ test "a day that's given up in the middle of a wrap leaves nothing behind" {
   wait(4s)
   expect sign(tab) == ["3", "0", "0 g", "$0.00"] and tab.texts(css("output")) == ["0 g"]
 }
+
+test "during a wipe, the case counts what's left of it, even for the food that was just cut" {
+  tab = open_shop()
+  cut(tab, "ham", 1)
+  tab.click("Clamp the bacon")
+  wait(2500ms)
+  expect tab.is_visible("Wiping the blade…")
+  expect tab.texts(css(".shelf small"))
+    == ["Wipe and clamp · 3 s", "On the slicer", "Wipe and clamp · 3 s"]
+}

@@ -78,6 +78,19 @@ pub fn Shop.can_clamp(self, food: Food) -> Bool {
   @slicer.food != food and @wrapping_for() is none and not @is_cutting()
 }
 
+// How long it would be, if this food were chosen now, until it could be cut.
+pub fn Shop.ticks_to_change(self, food: Food) -> Int {
+  wipe = if @chore == :wiping {
+    @chore_began + Chore.wiping.ticks - @now
+  } else if @slicer.needs_wipe_for(food) {
+    Chore.wiping.ticks
+  } else {
+    0
+  }
+
+  wipe + Chore.clamping.ticks
+}
+
 pub fn Shop.clamp(edit self, food: Food) {
   if not @can_clamp(food) { return }
   @slicer = Slicer { food, residue: @slicer.residue, thickness: @slicer.thickness }

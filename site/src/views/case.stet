@@ -15,7 +15,7 @@ pub view Case() {
 view Shelf(food: Food) {
   live piece = game.shop.stock.open_piece(food)
   live is_clamped = game.shop.slicer.food == food
-  live needs_wipe = game.shop.slicer.needs_wipe_for(food)
+  live ticks = game.shop.ticks_to_change(food)
 
   <button
     class="plain shelf {food.name}"
@@ -35,10 +35,9 @@ view Shelf(food: Food) {
     <small>
       if @is_clamped {
         "On the slicer"
-      } else if @needs_wipe {
-        "Wipe and clamp · {(Chore.wiping.ticks + Chore.clamping.ticks) / ticks_per_second} s"
       } else {
-        "Clamp · {Chore.clamping.ticks / ticks_per_second} s"
+        if @ticks > Chore.clamping.ticks { "Wipe and clamp" } else { "Clamp" }
+        " · {@ticks.ceil_div(ticks_per_second)} s"
       }
     </small>
   </button>
