@@ -30,10 +30,10 @@ test "tickets show their tolerances and their patience, in number order" {
   ]
 }
 
-test "someone who's left waiting grows cross, and walks out" {
+test "someone who's left waiting grows weary but not cross, and walks out" {
   tab = open_shop()
   wait(77s)
-  expect tab.attribute(css("#customer-1 svg"), "aria-label") == "Looking cross"
+  expect tab.attribute(css("#customer-1 svg"), "aria-label") == "Looking weary"
   expect not tab.is_visible("Walked out")
   wait(2s)
   expect tab.is_visible("Walked out")

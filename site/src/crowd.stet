@@ -6,6 +6,8 @@ import ./rules/order { Order }
 import ./rules/shop { Happening, Shop }
 import ./words
 
+pub const about_to_leave = seconds(15)
+
 const remark_ticks = seconds(3)
 
 // Someone who's done stays this long to have their say. views/counter.css sees them out in it.
@@ -34,10 +36,11 @@ pub fn figures(shop: Shop) -> List<Figure> {
   seen
 }
 
+// A long wait wears people down, but only being passed over makes them cross.
 pub fn mood(customer: Customer) -> Mood {
   if customer.is_offended() { return :cross }
   if customer.status is :served(_) { return :pleased }
-  if customer.patience_left < seconds(15) { return :cross }
+  if customer.patience_left < about_to_leave { return :weary }
   if customer.patience_left < seconds(35) { :restless } else { :content }
 }
 

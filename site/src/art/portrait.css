@@ -8,7 +8,8 @@ svg { display: block; height: 100%; margin: auto }
 
 .pleased .mouth { fill: #fff }
 .cross .cheek { opacity: 0.65 }
-.restless, .cross { transform-origin: bottom; animation: fidget 1.4s ease-in-out infinite alternate }
+.restless, .weary, .cross { transform-origin: bottom; animation: fidget 1.4s ease-in-out infinite alternate }
+.weary { animation-duration: 0.7s }
 .cross { animation-duration: 0.35s }
 
 @keyframes fidget {

@@ -4,6 +4,7 @@ import random
 pub table Mood | mouth: Str          | brow_slant: Int {
   content      | "M-7 13q7 6 14 0"   | 0
   restless     | "M-6 15h12"         | -14
+  weary        | "M-6 17q6 -5 12 0"  | -24
   cross        | "M-7 17q7 -7 14 0"  | 22
   pleased      | "M-9 11q9 14 18 0z" | -6
 }

@@ -2,7 +2,7 @@
 import ../art/portrait { Portrait }
 import ../crowd
 import ../game
-import ../rules/clock { seconds, ticks_per_second }
+import ../rules/clock { ticks_per_second }
 import ../rules/line { Customer }
 import ../words
 
@@ -55,7 +55,7 @@ view Ticket(customer: Customer) {
 view Patience(customer: Customer) {
   live left = max(0, customer.patience_left)
 
-  <span class="patience" class.short={@left < seconds(15)}>
+  <span class="patience" class.short={@left < crowd.about_to_leave}>
     <span class="bar"><i style.width="{@left * 100 / customer.person.patience}%"></i></span>
     "{@left.ceil_div(ticks_per_second)} s"
   </span>

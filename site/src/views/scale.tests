@@ -41,6 +41,7 @@ test "serving No. 2 first offends No. 1 and not No. 3" {
   wrap(tab)
   expect tab.texts(css("#customer-1 .remark")) == ["I was before No. 2!"]
   expect tab.texts(css(".grudge")) == ["Passed over"] and tab.count(css("#customer-1 .grudge")) == 1
+  expect tab.attribute(css("#customer-1 svg"), "aria-label") == "Looking cross"
   expect tab.texts(css(".patience")) == ["63 s", "81 s"]
 }
 
