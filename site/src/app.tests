@@ -82,3 +82,10 @@ test "during a wipe, the case counts what's left of it, even for the food that w
   expect tab.texts(css(".shelf small"))
     == ["Wipe and clamp · 3 s", "On the slicer", "Wipe and clamp · 3 s"]
 }
+
+test "random clicking never breaks the page" {
+  set_time_limit(120s)
+  tab = open_shop()
+  cut(tab, "bacon", 6)
+  tab.run_random_steps(60)
+}

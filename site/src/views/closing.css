@@ -12,7 +12,7 @@
 .summary > button:not(.call) { height: 2.6rem; background: var(--paper); font-size: 1rem }
 h2 { margin: 0; outline: 0; color: var(--green); font: 700 1.35rem var(--font-heading) }
 
-.panel { --background: var(--paper); padding: 0.9rem 1.2rem; background: var(--paper) }
+.panel { padding: 0.9rem 1.2rem; background: var(--background) }
 
 .receipt {
   padding: 1.4rem 1.5rem 2rem;
@@ -33,6 +33,7 @@ dt, dd { margin: 0; color: inherit; font: inherit }
 
 ol { display: grid; grid-template-columns: repeat(auto-fill, minmax(5.2rem, 1fr)); gap: 0.6rem 0.3rem; margin: 0; padding: 0 }
 li { display: grid; place-content: start center; justify-items: center; margin: 0; font-size: 0.85rem; line-height: 1.25; text-align: center }
+li small { font-size: 0.7rem }
 li span { color: var(--good) }
 li.lost span, li small { color: var(--red) }
 .cameo { width: 4.2rem; height: 4.2rem; margin-bottom: 0.2rem; overflow: hidden; border-radius: 50%; background: #cfe3d3 }
@@ -40,5 +41,6 @@ li.lost span, li small { color: var(--red) }
 .lost .cameo { background: #eec9bf }
 
 @media (width < 900px) {
-  .closing-time { grid-template-columns: minmax(0, 1fr) }
+  .closing-time { grid-template-columns: minmax(0, 1fr); padding: 0.5rem }
+  .panel { padding-inline: 0.6rem }
 }

@@ -1,6 +1,7 @@
 .counter {
   position: relative;
   background:
+    repeating-linear-gradient(90deg, #0002 0 2px, transparent 0 1.4rem) bottom / 100% 6.6rem no-repeat,
     linear-gradient(#f7f4ec 0 0.6rem, #b9b3a6 0 0.8rem, #2a5c4b 0, var(--green)) bottom / 100% 7.4rem no-repeat,
     linear-gradient(#cfdcd2 1px, transparent 0) 0 0 / 2.2rem 2.2rem,
     linear-gradient(90deg, #cfdcd2 1px, #e7efe6 0) 0 0 / 2.2rem 2.2rem;
@@ -11,6 +12,7 @@
 .counter::before {
   position: absolute;
   inset: 0 0 auto;
+  z-index: 1;
   height: 1.3rem;
   background:
     radial-gradient(1.25rem at 25% 0, var(--red) 96%, transparent) 0 0 / 5rem 100%,
@@ -20,6 +22,7 @@
 }
 
 ol {
+  position: relative;
   display: flex;
   height: 16.4rem;
   margin: 0;
@@ -34,7 +37,7 @@ ol {
 li { position: relative; flex: none; width: 9.8rem; margin: 0; animation: arrive 0.6s ease-out }
 li.leaving { animation: leave 0.45s 1.55s ease-in forwards }
 .person { width: 9.8rem; height: 6.7rem; margin-top: 2.35rem }
-.lull { position: absolute; inset: 4.2rem 0 auto; color: var(--faded); font: italic 1.3rem var(--font-heading); text-align: center }
+.lull { position: absolute; inset: 3.2rem auto auto 3rem; color: var(--faded); font: italic 1.3rem var(--font-heading); text-align: center }
 
 .remark {
   position: absolute;
@@ -93,3 +96,14 @@ li.leaving { animation: leave 0.45s 1.55s ease-in forwards }
 @keyframes arrive { from { opacity: 0; translate: 5rem } }
 @keyframes leave { to { width: 0; opacity: 0; translate: -5rem } }
 @keyframes pop { from { opacity: 0; scale: 1.3 } }
+
+@media (width < 900px) {
+  ol { height: 13rem }
+  .person { height: 4.2rem; margin-top: 1.45rem }
+  .remark { top: 0.1rem }
+}
+
+/* A phone has to scroll to reach the scale, so the tickets go along. */
+@media (width < 900px) and (height > 560px) {
+  .counter { position: sticky; top: 0; z-index: 1 }
+}

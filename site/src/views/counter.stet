@@ -5,11 +5,13 @@ import ../game
 import ../rules/clock { ticks_per_second }
 import ../rules/line { Customer }
 import ../words
+import ./wall { Wall }
 
 pub view Counter() {
   live figures = crowd.figures(game.shop)
 
   <section class="counter" aria-label="The line">
+    <Wall/>
     <ol tabindex="-1">
       for figure in @figures key figure.customer.number {
         <li id="customer-{figure.customer.number}" class.leaving={not figure.customer.is_waiting()}>

@@ -21,4 +21,5 @@ li::marker { color: var(--red); font-weight: 700 }
 @media (width < 900px) {
   .panel.opening { grid-template-columns: 1fr; gap: 1rem; padding: 1rem }
   h2 { font-size: 1.45rem }
+  .call { position: sticky; bottom: 0.5rem }
 }
