@@ -89,3 +89,22 @@ test "random clicking never breaks the page" {
   cut(tab, "bacon", 6)
   tab.run_random_steps(60)
 }
+
+test "the piece that's drawn gets shorter by what's cut, and its old face is on the slice" {
+  tab = open_shop()
+  tab.click("Clamp the bacon")
+  (sections, face) = (css(".clamped .body path"), css(".clamped .pattern"))
+  (length, pattern) = (tab.count(sections), tab.attribute(face, "d"))
+  tab.type("Dial", "10")
+  tab.click("Cut 1")
+  wait(2500ms)
+  expect tab.count(sections) == length - 5 and tab.attribute(face, "d") != pattern
+  expect tab.attribute(css(".tray .slice > :last-child .pattern"), "d") == pattern
+}
+
+test "the wall shows the prices, and the number that's picked" {
+  tab = open_shop()
+  tab.click(css("#customer-3 .ticket"))
+  expect tab.texts(css(".price text")) == ["Ham", "$2.80", "Bacon", "$3.20", "Cheese", "$3.00"]
+  expect tab.texts(css(".digits")) == ["03"]
+}

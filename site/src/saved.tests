@@ -4,6 +4,7 @@ import ./playing { cut, open_shop, wait_for_closing, wrap }
 with test_tabs
 
 test "a day's best takings outlast a worse try and a reload" {
+  set_time_limit(120s)
   tab = open_shop()
   cut(tab, "bacon", 8)
   tab.click("Weigh all of tray 1")

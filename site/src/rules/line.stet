@@ -71,7 +71,7 @@ pub fn Line.offer(edit self, number: Int, parcel: [Slice]) -> Fault? {
   require @is_waiting(number)
   claim (result is none) == (old @customers)[number - 1].person.order.is_met_by(parcel)
   claim if result is none {
-    @customers[number - 1].status is :served(_)
+    @customers[number - 1].status is :served(bought) and identical(bought[..], parcel)
   } else {
     identical(self, old self)
   }

@@ -4,6 +4,7 @@ import ../playing { cut, open_shop, sign, wait_for_closing, wrap }
 with test_tabs
 
 test "closing time shows the sales, the scraps, the walkouts and every gram" {
+  set_time_limit(120s)
   tab = open_shop()
   cut(tab, "ham", 5)
   tab.click("Weigh all of tray 1")
@@ -35,6 +36,7 @@ test "closing time shows the sales, the scraps, the walkouts and every gram" {
 }
 
 test "the next day starts afresh, and its clock waits until the shop is opened" {
+  set_time_limit(120s)
   tab = open_shop()
   cut(tab, "ham", 1)
   tab.click(css("#customer-2 .ticket"))

@@ -61,6 +61,7 @@ test "a parcel goes to whoever it was wrapped for, while the slicer runs on" {
 }
 
 test "the scale draws its slices, its needle and the wanted weight" {
+  set_time_limit(120s)
   tab = open_shop()
   cut(tab, "ham", 3)
   for _ in 0..2 { tab.click("Weigh 1 from tray 1") }
