@@ -108,3 +108,21 @@ test "the wall shows the prices, and the number that's picked" {
   expect tab.texts(css(".price text")) == ["Ham", "$2.80", "Bacon", "$3.20", "Cheese", "$3.00"]
   expect tab.texts(css(".digits")) == ["03"]
 }
+
+test "the slicer says which tickets its dial suits" {
+  tab = open_shop()
+  tab.click("Clamp the bacon")
+  for (layers, suited) in [("4", "Nos. 1, 3"), ("6", "No. 1"), ("7", "nobody")] {
+    tab.type("Dial", layers)
+    expect tab.texts(css(".forecast"))[0].ends_with("suits {suited}")
+  }
+}
+
+test "a ticket's bar shows the share of its patience that's left" {
+  set_time_limit(120s)
+  tab = open_shop()
+
+  // That leaves 73.8 of 78 seconds.
+  wait(4300ms)
+  expect (tab.attribute(css("#customer-1 .bar i"), "style") else "").contains("width: 94%")
+}

@@ -83,3 +83,13 @@ test "slices become scraps when they're thrown away or dry out" {
   wait(24s)
   expect sign(tab)[2..] == ["43 g", "−$0.60"] and tab.is_visible("Tray 1")
 }
+
+test "a parcel of mixed thicknesses shows their range, and fails by its thickest slice" {
+  tab = open_shop()
+  cut(tab, "bacon", 1)
+  tab.type("Dial", "7")
+  tab.click("Cut 1")
+  wait(1s)
+  for tray in [2, 1] { tab.click("Weigh all of tray {tray}") }
+  expect tab.texts(css(".unmet")).last() == "Cut 1.5–3 mm 2–3.5 mm"
+}
