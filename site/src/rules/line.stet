@@ -50,8 +50,26 @@ pub type Line { pub readonly customers: List<Customer> }
       customer.number < later <= @customers.size and @customers[later - 1].status is :served(_)
     }
   }
+  // Nobody gains patience, or walks out with any left.
+  claim every customer in @customers {
+    customer.patience_left <= customer.person.patience
+      and (customer.status is not :walked_out or customer.patience_left <= 0)
+  }
+  // Nobody loses their place or has their order changed, and whoever has left is never touched.
+  claim every method { @carries_on(old self) }
 
-pub fn Line.new() -> Line { Line { customers: [] } }
+spec fn Line.carries_on(self, earlier: Line) -> Bool {
+  @customers.size >= earlier.customers.size and every i, was in earlier.customers {
+    identical(@customers[i].person, was.person)
+      and (was.status is :waiting or identical(@customers[i], was))
+  }
+}
+
+pub fn Line.new() -> Line {
+  claim result.customers.is_empty()
+
+  Line { customers: [] }
+}
 
 pub fn Line.waiting(self) -> List<Customer> { @customers.filter(customer => customer.is_waiting()) }
 
@@ -61,6 +79,15 @@ pub fn Line.is_waiting(self, number: Int) -> Bool {
 
 // Returns the number that they take.
 pub fn Line.join(edit self, take person: Person) -> Int {
+  // They go to the back with all their patience and no grudge, and nobody else is affected.
+  claim result == @customers.size == old @customers.size + 1
+  claim every i, was in old @customers { identical(@customers[i], was) }
+  claim @customers.last() is some(newcomer)
+    and identical(newcomer.person, person)
+    and newcomer.status is :waiting
+    and newcomer.patience_left == person.patience
+    and newcomer.passed_over_by.is_empty()
+
   number = @customers.size + 1
   @customers.push(Customer { number, patience_left: person.patience, person })
   number
@@ -74,6 +101,11 @@ pub fn Line.offer(edit self, number: Int, parcel: [Slice]) -> Fault? {
     @customers[number - 1].status is :served(bought) and identical(bought[..], parcel)
   } else {
     identical(self, old self)
+  }
+
+  // Nobody else is served or sent away.
+  claim every i, was in old @customers {
+    was.number == number or identical(@customers[i].status, was.status)
   }
 
   // A sale offends everyone who's still waiting with an earlier number, and nobody else.
@@ -110,6 +142,21 @@ pub fn Line.wait(edit self, attended: Int?) {
   claim every i, was in old @customers {
     @customers[i].passed_over_by == was.passed_over_by
       and (identical(@customers[i].status, was.status) or @customers[i].patience_left <= 0)
+  }
+
+  // It costs each waiting customer one tick of patience, and those who then have none walk out.
+  claim every i, was in old @customers {
+    if was.status is :waiting {
+      leaves = was.patience_left <= 1 and attended != was.number
+      @customers[i].patience_left == was.patience_left - 1
+        and (if leaves {
+          @customers[i].status is :walked_out
+        } else {
+          @customers[i].status is :waiting
+        })
+    } else {
+      identical(@customers[i], was)
+    }
   }
 
   @customers = @customers.map(customer => after_tick(customer, attended == customer.number))

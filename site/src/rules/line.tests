@@ -34,6 +34,15 @@ test "someone walks out when their patience ends, unless their parcel is being w
   expect line.customers.map(customer => customer.status) == [:walked_out, :waiting]
 }
 
+test "someone who's served after their patience ran out stays served, and pays with no tip" {
+  var line = line_of([1])
+  for _ in 0..3 { line.wait(1) }
+  line.sell(1)
+  line.wait(none)
+  expect line.customers[0].status is :served(_)
+  expect line.customers.map(c => (c.cents_paid(), c.cents_tipped())) == [(280, 0)]
+}
+
 test "a tip shrinks with the wait, and the offended leave none" {
   var line = line_of([600, 200])
   for _ in 0..100 { line.wait(none) }
