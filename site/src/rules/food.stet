@@ -5,8 +5,14 @@ pub table Food | label: Str | price: Int | cost: Int {
   cheese       | "Cheese"   | 300        | 150
 }
 
+// Scraps cost half their price.
+claim every food: Food { food.cost > 0 and 2 * food.cost == food.price }
+
 // Rounds to the nearest cent, with a half going up.
 pub fn cents_for(grams: Int, cents_per_100_grams: Int) -> Int {
+  spec hundredths = grams * cents_per_100_grams
+  claim if hundredths >= 0 { hundredths - 50 < 100 * result <= hundredths + 50 }
+
   (grams * cents_per_100_grams + 50) / 100
 }
 

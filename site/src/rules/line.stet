@@ -14,13 +14,16 @@ pub data Person { name: Text, looks: Int, order: Order, patience: Int }
 
 pub type Status = waiting | served(parcel: List<Slice>) | walked_out
 
-pub data Customer {
-  key number: Int,
-  person: Person,
-  patience_left: Int,
-  status: Status = :waiting,
-  passed_over_by: List<Int> = [],
+pub type Customer {
+  pub readonly key number: Int,
+  pub readonly person: Person,
+  pub readonly patience_left: Int,
+  pub readonly status: Status = :waiting,
+  pub readonly passed_over_by: List<Int> = [],
 }
+  // Nobody has more patience than they came with, or walks out with any left.
+  claim @patience_left <= @person.patience
+  claim if @status is :walked_out { @patience_left <= 0 }
 
 pub fn Customer.is_waiting(self) -> Bool { @status is :waiting }
 
@@ -30,10 +33,32 @@ pub fn Customer.grams_bought(self) -> Int {
   if @status is :served(parcel) { weigh(parcel) } else { 0 }
 }
 
-pub fn Customer.cents_paid(self) -> Int { cents_for(@grams_bought(), @person.order.food.price) }
+pub fn Customer.cents_paid(self) -> Int {
+  // A buyer pays for their parcel's weight, to the nearest cent, and nobody else pays at all.
+  claim if @status is :served(parcel) {
+    hundredths = parcel.sum(slice => slice.grams) * @person.order.food.price
+    hundredths - 50 < 100 * result <= hundredths + 50
+  } else {
+    result == 0
+  }
+
+  claim result >= 0
+
+  cents_for(@grams_bought(), @person.order.food.price)
+}
 
 // A tip shrinks with the wait, and someone who has taken offense leaves none.
 pub fn Customer.cents_tipped(self) -> Int {
+  spec is_pleased = @status is :served(_) and @passed_over_by.size == 0 and @patience_left > 0
+  claim if is_pleased {
+    result == @cents_paid() * 40 * @patience_left / (100 * @person.patience)
+  } else {
+    result == 0
+  }
+
+  // A tip never takes money out of the till, or comes to more than 40% of the bill.
+  claim 0 <= 100 * result <= 40 * @cents_paid()
+
   if @is_offended() or @patience_left <= 0 { return 0 }
   @cents_paid() * top_tip_percent * @patience_left / (100 * @person.patience)
 }
@@ -49,11 +74,6 @@ pub type Line { pub readonly customers: List<Customer> }
     every later in customer.passed_over_by {
       customer.number < later <= @customers.size and @customers[later - 1].status is :served(_)
     }
-  }
-  // Nobody gains patience, or walks out with any left.
-  claim every customer in @customers {
-    customer.patience_left <= customer.person.patience
-      and (customer.status is not :walked_out or customer.patience_left <= 0)
   }
   // Nobody loses their place or has their order changed, and whoever has left is never touched.
   claim every method { @carries_on(old self) }

@@ -10,8 +10,13 @@ pub const layers_per_millimeter = 2
 const shortest_grip = 14
 
 pub data Slice { piece_id: Int, food: Food, thickness: Int, grams: Int, depth: F64, cut_at: Int }
+  where grams >= 0
 
-pub fn weigh(slices: [Slice]) -> Int { slices.sum(slice => slice.grams) }
+pub fn weigh(slices: [Slice]) -> Int {
+  claim result >= 0
+
+  slices.sum(slice => slice.grams)
+}
 
 pub fn millimeters(layers: Int) -> F64 { F64(layers) / F64(layers_per_millimeter) }
 

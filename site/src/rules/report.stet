@@ -18,6 +18,11 @@ pub data Totals {
 }
 
 pub fn Totals.new(shop: Shop) -> Totals {
+  claim 0 <= 100 * result.tips <= 40 * result.sales
+  claim if result.served == 0 { result.sales == 0 }
+  claim result.scrap_cost >= 0
+  claim if shop.is_over() { result.served + result.walkouts == shop.line.customers.size }
+
   customers = shop.line.customers
   Totals {
     served: customers.count(customer => customer.status is :served(_)),

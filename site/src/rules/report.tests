@@ -1,7 +1,7 @@
 import ./line { Customer }
 import ./order { Order }
 import ./piece { Piece, Slice }
-import ./samples { pass, slices }
+import ./samples { cut, pass, serve, shop_with, slices, wanting }
 import ./slicer { Run, Thickness }
 
 // These tests play whole days with a clerk who judges weights perfectly, at a person's pace.
@@ -75,4 +75,33 @@ test "at closing, every customer and every gram is accounted for" {
   expect rows.all(row => row.sold + row.scraps + row.remaining == row.starting)
   expect rows.sum(row => row.sold) == totals.grams_sold
   expect Waste.all.sum(reason => grams_wasted(shop.stock, reason)) == totals.grams_scrapped
+}
+
+test "the till adds up a tipper, someone passed over, a walkout and scraps of each food" {
+  var shop = shop_with([wanting(:ham, 2), wanting(:cheese, 3), wanting(:bacon, 2)])
+  for (food, count, number) in [(Food.cheese, 3, 2), (Food.ham, 2, 1), (Food.bacon, 1, 3)] {
+    cut(edit shop, food, count)
+    serve(edit shop, number)
+    cut(edit shop, food, 1)
+    shop.bin_tray(0)
+  }
+
+  pass(edit shop, 1800)
+  expect shop.line.customers.map(customer => customer.grams_bought()) == [36, 70, 0]
+  expect shop.stock.scraps.map(scrap => (scrap.slice.food, scrap.slice.grams))
+    == [(:cheese, 23), (:ham, 20), (:bacon, 23), (:bacon, 23)]
+
+  // Only No. 2 tips, by 40% of $2.10 for the 54.2 of 60 seconds that they had left.
+  expect Totals(shop) == Totals {
+    served: 2,
+    walkouts: 1,
+    offended: 1,
+    grams_sold: 106,
+    grams_scrapped: 89,
+    sales: 101 + 210,
+    tips: 75,
+    scrap_cost: 35 + 28 + 74,
+  }
+
+  expect Totals(shop).takings() == 249
 }
