@@ -34,6 +34,41 @@ pub type Stock {
   }
   // No food comes from a piece that the shop never had.
   claim every id: Int { 0 <= id < @pieces.size or @grams_cut_from(id) == 0 }
+  // A tray holds one food at one thickness.
+  claim every tray in @trays {
+    every a in tray {
+      every b in tray { a.food == b.food and a.thickness == b.thickness }
+    }
+  }
+
+// How many slices just like this one there are, wherever they've got to.
+pub spec fn Stock.copies_of(self, slice: Slice) -> Int {
+  @trays.sum(tray => tray.count_of(slice))
+    + @scale.count_of(slice)
+    + @sold.count_of(slice)
+    + @scraps.count(scrap => identical(scrap.slice, slice))
+}
+
+// No slice has appeared, vanished or changed in any way.
+pub spec fn Stock.has_same_slices(self, earlier: Stock) -> Bool {
+  every slice: Slice { @copies_of(slice) == earlier.copies_of(slice) }
+}
+
+// The scraps that there were are all still there, and any new ones are put down to this reason.
+pub spec fn Stock.only_scrapped_as(self, reason: Waste, earlier: Stock) -> Bool {
+  @scraps.size >= earlier.scraps.size and every i, scrap in @scraps {
+    if i < earlier.scraps.size {
+      identical(scrap, earlier.scraps[i])
+    } else {
+      scrap.reason == reason
+    }
+  }
+}
+
+// Nothing has been sold or scrapped, or brought back from either heap.
+spec fn Stock.is_settled_as(self, earlier: Stock) -> Bool {
+  identical(@sold, earlier.sold) and identical(@scraps, earlier.scraps)
+}
 
 spec fn Stock.grams_cut_from(self, id: Int) -> Int {
   @trays.sum(tray => grams_from(id, tray))
@@ -64,7 +99,7 @@ pub fn Stock.open_id(self, food: Food) -> Int {
 
 pub fn Stock.open_piece(self, food: Food) -> read Piece { @pieces[@open_id(food)] }
 
-// A tray holds one food at one thickness. This is none when every tray has something else on it.
+// This is none when every tray has something else on it.
 pub fn Stock.tray_for(self, food: Food, thickness: Int) -> TrayNumber? {
   alike = @trays.find_where(tray => tray.any(s => s.food == food and s.thickness == thickness))
   TrayNumber.of(alike else try @trays.find_where(tray => tray.is_empty()))
@@ -94,10 +129,23 @@ fn take_slice(edit piece: Piece, piece_id: Int, thickness: Size, now: Int) -> Sl
 }
 
 pub fn Stock.weigh_one(edit self, tray: TrayNumber) {
+  claim @has_same_slices(old self)
+  claim if (old @trays)[tray].last() is some(top) {
+    identical(@scale[..], old @scale + [top])
+  } else {
+    identical(@scale, old @scale)
+  }
+
+  claim @is_settled_as(old self)
+
   if @trays[tray].pop() is some(slice) { @scale.push(slice) }
 }
 
 pub fn Stock.weigh_all(edit self, tray: TrayNumber) {
+  claim @has_same_slices(old self)
+  claim identical(@scale[..], old @scale + (old @trays)[tray]) and @trays[tray].is_empty()
+  claim @is_settled_as(old self)
+
   @scale.append(replace(edit @trays[tray], []))
 }
 
@@ -108,25 +156,76 @@ pub fn Stock.tray_for_top_slice(self) -> TrayNumber? {
 }
 
 pub fn Stock.put_back(edit self) {
+  claim @has_same_slices(old self)
+  claim if old @tray_for_top_slice() is some(tray) {
+    @trays[tray].last() is some(top) and identical(@scale + [top], (old @scale)[..])
+  } else {
+    identical(self, old self)
+  }
+
+  claim @is_settled_as(old self)
+
   tray = @tray_for_top_slice() else return
   if @scale.pop() is some(slice) { @trays[tray].push(slice) }
 }
 
-pub fn Stock.sell_scale(edit self) { @sold.append(replace(edit @scale, [])) }
+pub fn Stock.sell_scale(edit self) {
+  claim @has_same_slices(old self)
+  claim identical(@sold[..], old @sold + old @scale) and @scale.is_empty()
+  claim identical(@trays, old @trays) and identical(@scraps, old @scraps)
+
+  @sold.append(replace(edit @scale, []))
+}
 
 pub fn Stock.scrap_scale(edit self, reason: Waste) {
+  claim @has_same_slices(old self) and @only_scrapped_as(reason, old self)
+  claim @scale.is_empty() and identical(@trays, old @trays) and identical(@sold, old @sold)
+
   while @scale.pop() is some(slice) { @scraps.push(Scrap { slice, reason }) }
 }
 
 pub fn Stock.scrap_tray(edit self, tray: TrayNumber, reason: Waste) {
+  claim @has_same_slices(old self) and @only_scrapped_as(reason, old self)
+  claim every i, slices in @trays {
+    if i == tray { slices.is_empty() } else { identical(slices, (old @trays)[i]) }
+  }
+
+  claim identical(@scale, old @scale) and identical(@sold, old @sold)
+
   while @trays[tray].pop() is some(slice) { @scraps.push(Scrap { slice, reason }) }
+}
+
+spec fn fresh(slices: [Slice], cut_by: Int) -> [Slice] {
+  slices.filter(slice => slice.cut_at > cut_by)
 }
 
 // Scraps the slices on the trays that were cut at or before this time.
 pub fn Stock.scrap_dried(edit self, cut_by: Int) {
+  claim @has_same_slices(old self) and @only_scrapped_as(:dried, old self)
+  claim every i, slices in @trays { identical(slices[..], fresh((old @trays)[i], cut_by)) }
+
+  claim identical(@scale, old @scale) and identical(@sold, old @sold)
+
   for tray in 0..tray_count {
-    while @trays[tray].find_where(slice => slice.cut_at <= cut_by) is some(position) {
-      @scraps.push(Scrap { slice: @trays[tray].remove(position), reason: :dried })
+    invariant every i, slices in @trays {
+      identical(
+        slices[..],
+        if i < tray { fresh((old @trays)[i], cut_by) } else { (old @trays)[i][..] },
+      )
     }
+
+    @scrap_dried_on(tray, cut_by)
+  }
+}
+
+fn Stock.scrap_dried_on(edit self, tray: TrayNumber, cut_by: Int) {
+  claim @has_same_slices(old self) and @only_scrapped_as(:dried, old self)
+  claim identical(@trays[tray][..], fresh((old @trays)[tray], cut_by))
+  claim every i, slices in @trays { i == tray or identical(slices, (old @trays)[i]) }
+
+  while @trays[tray].find_where(slice => slice.cut_at <= cut_by) is some(position) {
+    invariant identical(fresh(@trays[tray], cut_by), fresh((old @trays)[tray], cut_by))
+
+    @scraps.push(Scrap { slice: @trays[tray].remove(position), reason: :dried })
   }
 }
