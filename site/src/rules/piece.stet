@@ -33,6 +33,8 @@ pub type Piece {
 
 pub fn Piece.new(take shape: Shape) -> Piece {
   claim result.remaining_grams == result.starting_grams
+  claim identical(result.shape, shape)
+  claim result.remaining_layers() == shape.length * layers_per_millimeter
 
   // What's rounded off one layer is carried into the next, so thick slices stay true to the shape.
   var layers = List<Int>(), carried = 0.0
@@ -68,7 +70,8 @@ pub fn Piece.cut(edit self, thickness: Size) -> Int {
   claim result == old @next_slice_grams(thickness)
   claim result + @remaining_grams == old @remaining_grams
   claim result >= 0 and @remaining_grams >= 0
-  claim @starting_grams == old @starting_grams
+  claim @starting_grams == old @starting_grams and identical(@shape, old @shape)
+  claim @remaining_layers() == max(0, old @remaining_layers() - thickness)
 
   grams = @next_slice_grams(thickness)
   @layers_cut += min(thickness, @remaining_layers())

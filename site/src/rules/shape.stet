@@ -29,6 +29,7 @@ pub type Shape {
   tail_girth: F64,
   seams: List<Seam>,
 }
+  claim 90 <= @length <= 115
 
 table usual_face(food: Food) -> (F64, F64) {
   :ham    => (138.0, 124.0)
@@ -46,6 +47,8 @@ pub table squareness(food: Food) -> F64 {
 fn between(edit rng: Rng, low: F64, high: F64) -> F64 { low + (high - low) * rng.float() }
 
 pub fn Shape.generate(food: Food, edit rng: Rng) -> Shape {
+  claim result.food == food
+
   (width, height) = usual_face(food)
   length = 90 + rng.below(26)
   Shape {

@@ -5,7 +5,7 @@ import ./day { Arrival }
 import ./food { Food }
 import ./line { Line }
 import ./order { Fault }
-import ./slicer { Run, Slicer, Thickness }
+import ./slicer { Run, Slicer, Thickness, thickest }
 import ./stock { Stock, TrayNumber, tray_count }
 
 // How long a slice lasts on a tray.
@@ -43,6 +43,10 @@ pub type Shop {
   // From the moment that another food is chosen, the blade is either clean or being wiped.
   claim if @slicer.food is some(food) and @slicer.residue is some(residue) {
     residue == food or @chore == :wiping
+  }
+  // There's always enough of each food for a slice at any setting of the dial.
+  claim every id, piece in @stock.pieces {
+    if @stock.is_open(id) { piece.remaining_layers() >= thickest }
   }
 
 pub fn Shop.new(seed: Int, take arrivals: List<Arrival>) -> Shop {
@@ -164,8 +168,8 @@ fn Shop.stroke(edit self, food: Food) {
   proved require @slicer.food == food and (@slicer.residue is none or @slicer.residue == food)
 
   if not @slicer.move_carriage() { return }
-  @stock.cut(food, @slicer.thickness, @now)
   @note(:sliced)
+  @stock.cut(food, @slicer.thickness, @now)
   if @stock.open_piece(food).is_down_to_heel() {
     @stock.replace_piece(food, @now)
     @slicer = Slicer { residue: food, thickness: @slicer.thickness }

@@ -21,19 +21,28 @@ pub data Scrap { slice: Slice, reason: Waste }
 // A piece's id is its position in `pieces`. The last slice of a tray or the scale is the top one.
 pub type Stock {
   seed: Int,
-  pub readonly pieces: List<Piece> = [],
+  pub readonly pieces: List<Piece>,
   pub readonly trays: List<List<Slice>> = [[], [], []],
   pub readonly scale: List<Slice> = [],
   pub readonly sold: List<Slice> = [],
   pub readonly scraps: List<Scrap> = [],
 }
   claim @trays.size == tray_count
+  claim every food: Food {
+    Int(food) < @pieces.size and @pieces[Int(food)].shape.food == food
+  }
   // Slices, scraps and the remaining piece always add up to its starting weight.
   claim every id in 0..@pieces.size {
     @pieces[id].starting_grams == @pieces[id].remaining_grams + @grams_cut_from(id)
   }
   // No food comes from a piece that the shop never had.
   claim every id: Int { 0 <= id < @pieces.size or @grams_cut_from(id) == 0 }
+  // Every slice is of the food that it was cut from.
+  claim every slice: Slice {
+    if @copies_of(slice) > 0 {
+      0 <= slice.piece_id < @pieces.size and @pieces[slice.piece_id].shape.food == slice.food
+    }
+  }
   // A tray holds one food at one thickness.
   claim every tray in @trays {
     every a in tray {
@@ -52,6 +61,13 @@ pub spec fn Stock.copies_of(self, slice: Slice) -> Int {
 // No slice has appeared, vanished or changed in any way.
 pub spec fn Stock.has_same_slices(self, earlier: Stock) -> Bool {
   every slice: Slice { @copies_of(slice) == earlier.copies_of(slice) }
+}
+
+// This slice has appeared, and no other has vanished or changed.
+spec fn Stock.has_gained_only(self, gained: Slice, earlier: Stock) -> Bool {
+  every slice: Slice {
+    @copies_of(slice) == earlier.copies_of(slice) + Int(identical(slice, gained))
+  }
 }
 
 // The scraps that there were are all still there, and any new ones are put down to this reason.
@@ -82,18 +98,25 @@ spec fn grams_from(id: Int, slices: [Slice]) -> Int {
 }
 
 pub fn Stock.new(seed: Int) -> Stock {
-  var stock = Stock { seed }
-  for food in Food.all { stock.bring_out(food) }
-  stock
+  Stock { seed, pieces: Food.all.map(food => generate_piece(seed, Int(food), food)) }
 }
 
-fn Stock.bring_out(edit self, food: Food) {
-  var rng = random.stream(@seed, @pieces.size)
-  @pieces.push(Piece(Shape.generate(food, edit rng)))
+fn generate_piece(seed: Int, id: Int, food: Food) -> Piece {
+  var rng = random.stream(seed, id)
+  Piece(Shape.generate(food, edit rng))
+}
+
+// Whether this is the latest piece of its food.
+pub spec fn Stock.is_open(self, id: Int) -> Bool {
+  0 <= id < @pieces.size
+    and every later in id + 1..@pieces.size { @pieces[later].shape.food != @pieces[id].shape.food }
 }
 
 // The id of the piece that this food is being cut from.
 pub fn Stock.open_id(self, food: Food) -> Int {
+  claim @is_open(result) and @pieces[result].shape.food == food
+  claim never panics
+
   @pieces.find_last_where(piece => piece.shape.food == food) else panic("a food has no piece")
 }
 
@@ -107,6 +130,22 @@ pub fn Stock.tray_for(self, food: Food, thickness: Int) -> TrayNumber? {
 
 // Cuts one slice onto a tray, unless there's no tray for it.
 pub fn Stock.cut(edit self, food: Food, thickness: Size, now: Int) {
+  // Otherwise the slice would be thinner than it says.
+  proved require thickness <= @open_piece(food).remaining_layers()
+
+  spec open = old @open_id(food)
+  claim if old @tray_for(food, thickness) is some(landing) {
+    @trays[landing].last() is some(top)
+      and @has_gained_only(top, old self)
+      and (top.piece_id, top.food, top.thickness, top.cut_at) == (open, food, Int(thickness), now)
+      and top.grams == (old @pieces)[open].next_slice_grams(thickness)
+      and @pieces[open].remaining_layers() == (old @pieces)[open].remaining_layers() - thickness
+  } else {
+    identical(self, old self)
+  }
+
+  claim identical(@scale, old @scale) and @is_settled_as(old self)
+
   tray = @tray_for(food, thickness) else return
   id = @open_id(food)
   slice = take_slice(edit @pieces[id], id, thickness, now)
@@ -115,11 +154,20 @@ pub fn Stock.cut(edit self, food: Food, thickness: Size, now: Int) {
 
 // Scraps what's left of a food's piece, and brings out a new one.
 pub fn Stock.replace_piece(edit self, food: Food, now: Int) {
+  claim @only_scrapped_as(:heel, old self)
+  claim @scraps.last() is some(scrap)
+    and @has_gained_only(scrap.slice, old self)
+    and (scrap.slice.food, scrap.slice.cut_at) == (food, now)
+  claim @pieces[old @open_id(food)].remaining_grams == 0
+  claim identical(@trays, old @trays)
+    and identical(@scale, old @scale)
+    and identical(@sold, old @sold)
+
   id = @open_id(food)
   thickness = @pieces[id].remaining_layers()
   heel = take_slice(edit @pieces[id], id, thickness, now)
   @scraps.push(Scrap { slice: heel, reason: :heel })
-  @bring_out(food)
+  @pieces.push(generate_piece(@seed, @pieces.size, food))
 }
 
 fn take_slice(edit piece: Piece, piece_id: Int, thickness: Size, now: Int) -> Slice {
