@@ -29,6 +29,10 @@ pub fn Customer.is_waiting(self) -> Bool { @status is :waiting }
 
 pub fn Customer.is_offended(self) -> Bool { not @passed_over_by.is_empty() }
 
+pub spec fn Customer.copies_bought(self, slice: Slice) -> Int {
+  if @status is :served(parcel) { parcel.count_of(slice) } else { 0 }
+}
+
 pub fn Customer.grams_bought(self) -> Int {
   if @status is :served(parcel) { weigh(parcel) } else { 0 }
 }
@@ -85,6 +89,11 @@ spec fn Line.carries_on(self, earlier: Line) -> Bool {
   }
 }
 
+// How many slices just like this one have left in customers' parcels.
+pub spec fn Line.copies_bought(self, slice: Slice) -> Int {
+  @customers.sum(customer => customer.copies_bought(slice))
+}
+
 pub fn Line.new() -> Line {
   claim result.customers.is_empty()
 
@@ -107,6 +116,7 @@ pub fn Line.join(edit self, take person: Person) -> Int {
     and newcomer.status is :waiting
     and newcomer.patience_left == person.patience
     and newcomer.passed_over_by.is_empty()
+  claim every slice: Slice { @copies_bought(slice) == old @copies_bought(slice) }
 
   number = @customers.size + 1
   @customers.push(Customer { number, patience_left: person.patience, person })
@@ -121,6 +131,12 @@ pub fn Line.offer(edit self, number: Int, parcel: [Slice]) -> Fault? {
     @customers[number - 1].status is :served(bought) and identical(bought[..], parcel)
   } else {
     identical(self, old self)
+  }
+
+  claim if result is none {
+    every slice: Slice {
+      @copies_bought(slice) == old @copies_bought(slice) + parcel.count_of(slice)
+    }
   }
 
   // Nobody else is served or sent away.
@@ -178,6 +194,8 @@ pub fn Line.wait(edit self, attended: Int?) {
       identical(@customers[i], was)
     }
   }
+
+  claim every slice: Slice { @copies_bought(slice) == old @copies_bought(slice) }
 
   @customers = @customers.map(customer => after_tick(customer, attended == customer.number))
 }

@@ -5,6 +5,7 @@ import ./day { Arrival }
 import ./food { Food }
 import ./line { Line }
 import ./order { Fault }
+import ./piece { Slice }
 import ./slicer { Run, Slicer, Thickness, thickest }
 import ./stock { Stock, TrayNumber, tray_count }
 
@@ -48,6 +49,10 @@ pub type Shop {
   claim every id, piece in @stock.pieces {
     if @stock.is_open(id) { piece.remaining_layers() >= thickest }
   }
+  // The slices that count as sold are the very ones in the customers' parcels.
+  claim every slice: Slice { @stock.sold.count_of(slice) == @line.copies_bought(slice) }
+  // Nobody walks out while their parcel is being wrapped.
+  claim if @chore is some(:wrapping(number)) { @line.is_waiting(number) }
 
 pub fn Shop.new(seed: Int, take arrivals: List<Arrival>) -> Shop {
   var shop = Shop { stock: Stock(seed), line: Line(), arrivals }
@@ -191,6 +196,8 @@ fn Shop.work_on_chore(edit self) {
 }
 
 fn Shop.hand_over(edit self, number: Int) {
+  proved require @chore is none
+
   if @line.offer(number, @stock.scale) is some(fault) {
     @stock.scrap_scale(:refused)
     @note(:refused(number, fault))

@@ -28,6 +28,7 @@ pub type Stock {
   pub readonly scraps: List<Scrap> = [],
 }
   claim @trays.size == tray_count
+  // The day starts with a piece of each food.
   claim every food: Food {
     Int(food) < @pieces.size and @pieces[Int(food)].shape.food == food
   }
@@ -47,6 +48,12 @@ pub type Stock {
   claim every tray in @trays {
     every a in tray {
       every b in tray { a.food == b.food and a.thickness == b.thickness }
+    }
+  }
+  // The books are never balanced by changing what a piece weighed, or by dropping one.
+  claim every method {
+    every id, was in old @pieces {
+      id < @pieces.size and @pieces[id].starting_grams == was.starting_grams
     }
   }
 
