@@ -82,7 +82,7 @@ pub type Line { pub readonly customers: List<Customer> }
   // Nobody loses their place or has their order changed, and whoever has left is never touched.
   claim every method { @carries_on(old self) }
 
-spec fn Line.carries_on(self, earlier: Line) -> Bool {
+pub spec fn Line.carries_on(self, earlier: Line) -> Bool {
   @customers.size >= earlier.customers.size and every i, was in earlier.customers {
     identical(@customers[i].person, was.person)
       and (was.status is :waiting or identical(@customers[i], was))

@@ -16,6 +16,18 @@ pub type Move =
   | wrap(number: Int)
 
 pub fn Move.make(self, edit shop: Shop) {
+  // No move makes, changes or sells a slice, or affects a customer. All of that takes time.
+  claim shop.stock.has_same_slices(old shop.stock)
+    and identical(shop.stock.sold, old shop.stock.sold)
+  claim identical(shop.line, old shop.line) and shop.now == old shop.now
+
+  // Once a wrap has begun, nothing can change the parcel, who it's for or when it's ready.
+  claim if old shop.chore is some(:wrapping(_)) {
+    identical(shop.stock.scale, old shop.stock.scale)
+      and shop.chore == old shop.chore
+      and shop.chore_began == old shop.chore_began
+  }
+
   match self {
     :clamp(food) => shop.clamp(food)
     :set_dial(thickness) => shop.set_dial(thickness)

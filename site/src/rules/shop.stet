@@ -150,7 +150,48 @@ pub fn Shop.wrap(edit self, number: Int) {
   @chore_began = @now
 }
 
+// Whether the next tick finishes wrapping a parcel for this number, and it fits their ticket.
+spec fn Shop.is_about_to_sell_to(self, number: Int) -> Bool {
+  @chore == :wrapping(number)
+    and @now + 1 >= @chore_began + 25
+    and @line.customers[number - 1].person.order.is_met_by(@stock.scale)
+}
+
 pub fn Shop.tick(edit self) {
+  claim @line.carries_on(old @line)
+
+  // Someone is served exactly when a wrap that fits their ticket ends, and gets what was weighed.
+  claim every i, was in old @line.customers {
+    if old @is_about_to_sell_to(was.number) {
+      @line.customers[i].status is :served(parcel) and identical(parcel, old @stock.scale)
+    } else {
+      was.status is :served(_) or @line.customers[i].status is not :served(_)
+    }
+  }
+
+  // A sale is the only thing that offends anyone, and then just those who were waiting ahead.
+  claim every i, customer in @line.customers {
+    if (old @line.customers).get(i) is some(was) {
+      if old @wrapping_for() is some(buyer)
+          and old @is_about_to_sell_to(buyer)
+          and was.status is :waiting
+          and was.number < buyer {
+        customer.passed_over_by == was.passed_over_by + [buyer]
+      } else {
+        customer.passed_over_by == was.passed_over_by
+      }
+    } else {
+      customer.status is :waiting and customer.passed_over_by.is_empty()
+    }
+  }
+
+  // Waiting costs one tick of patience, and being passed over costs eight seconds more.
+  claim every i, was in old @line.customers {
+    slights = @line.customers[i].passed_over_by.size - was.passed_over_by.size
+    has_waited = was.status is :waiting and @line.customers[i].status is not :served(_)
+    @line.customers[i].patience_left == was.patience_left - Int(has_waited) - slights * seconds(8)
+  }
+
   if @is_over() { return }
   @now += 1
   @run_slicer()
@@ -164,6 +205,9 @@ pub fn Shop.tick(edit self) {
 fn Shop.note(edit self, happening: Happening) { @log.push(Entry { at: @now, happening }) }
 
 fn Shop.run_slicer(edit self) {
+  claim identical(self, Shop { ..old self, stock: @stock, slicer: @slicer, log: @log })
+  claim identical(@stock.scale, old @stock.scale)
+
   food = @slicer.food else return
   if @is_cutting() { @stroke(food) }
 }
@@ -208,6 +252,8 @@ fn Shop.hand_over(edit self, number: Int) {
 }
 
 fn Shop.dry_slices(edit self) {
+  claim identical(self, Shop { ..old self, stock: @stock, log: @log })
+
   scraps_before = @stock.scraps.size
   @stock.scrap_dried(@now - shelf_life)
   if @stock.scraps.size > scraps_before { @note(:dried_out) }
@@ -222,6 +268,12 @@ fn Shop.keep_customers_waiting(edit self) {
 }
 
 fn Shop.let_customers_in(edit self) {
+  claim @line.customers.size >= old @line.customers.size
+  claim every i, was in old @line.customers { identical(@line.customers[i], was) }
+  claim every i in old @line.customers.size..@line.customers.size {
+    @line.customers[i].status is :waiting and @line.customers[i].passed_over_by.is_empty()
+  }
+
   while @arrivals.get(@line.customers.size) is some(arrival) and arrival.at <= @now {
     number = @line.join(arrival.person)
     @note(:arrived(number))
