@@ -21,6 +21,12 @@ pub fn Move.make(self, edit shop: Shop) {
     and identical(shop.stock.sold, old shop.stock.sold)
   claim identical(shop.line, old shop.line) and shop.now == old shop.now
 
+  // No move cleans the blade, or cuts a wipe short.
+  claim shop.slicer.residue == old shop.slicer.residue
+  claim if old shop.chore == :wiping {
+    shop.chore == :wiping and shop.chore_began == old shop.chore_began
+  }
+
   // Once a wrap has begun, nothing can change the parcel, who it's for or when it's ready.
   claim if old shop.chore is some(:wrapping(_)) {
     identical(shop.stock.scale, old shop.stock.scale)

@@ -45,6 +45,22 @@ pub type Shop {
   claim if @slicer.food is some(food) and @slicer.residue is some(residue) {
     residue == food or @chore == :wiping
   }
+  // Judged by the slices alone, every change of food took at least five seconds: four to wipe the
+  // blade, and one to clamp.
+  claim every a: Slice {
+    every b: Slice {
+      if @stock.copies_of(a) > 0 and @stock.copies_of(b) > 0 and a.food != b.food {
+        (a.cut_at - b.cut_at).abs() >= seconds(5)
+      }
+    }
+  }
+  // The next change will take that long too.
+  claim @chore_began <= @now
+  claim every slice: Slice {
+    if @stock.copies_of(slice) > 0 {
+      slice.cut_at <= @now and slice.cut_at + seconds(5) <= @soonest_change_from(slice.food)
+    }
+  }
   // There's always enough of each food for a slice at any setting of the dial.
   claim every id, piece in @stock.pieces {
     if @stock.is_open(id) { piece.remaining_layers() >= thickest }
@@ -53,6 +69,16 @@ pub type Shop {
   claim every slice: Slice { @stock.sold.count_of(slice) == @line.copies_bought(slice) }
   // Nobody walks out while their parcel is being wrapped.
   claim if @chore is some(:wrapping(number)) { @line.is_waiting(number) }
+
+// The earliest time at which any other food could be cut.
+spec fn Shop.soonest_change_from(self, food: Food) -> Int {
+  if @chore == :wiping {
+    return @chore_began + Chore.wiping.ticks + Chore.clamping.ticks
+  }
+
+  if @slicer.residue == food { return @now + Chore.wiping.ticks + Chore.clamping.ticks }
+  if @chore == :clamping { @chore_began + Chore.clamping.ticks } else { @now }
+}
 
 pub fn Shop.new(seed: Int, take arrivals: List<Arrival>) -> Shop {
   var shop = Shop { stock: Stock(seed), line: Line(), arrivals }
@@ -215,6 +241,7 @@ fn Shop.run_slicer(edit self) {
 fn Shop.stroke(edit self, food: Food) {
   // The blade never moves through one food with another still on it.
   proved require @slicer.food == food and (@slicer.residue is none or @slicer.residue == food)
+  proved require not @is_changing_food()
 
   if not @slicer.move_carriage() { return }
   @note(:sliced)
@@ -227,6 +254,10 @@ fn Shop.stroke(edit self, food: Food) {
 }
 
 fn Shop.work_on_chore(edit self) {
+  // The blade comes clean after four seconds of wiping, and not before.
+  spec is_wiped = old @chore == :wiping and old @now >= old @chore_began + seconds(4)
+  claim if is_wiped { @slicer.residue is none } else { @slicer.residue == old @slicer.residue }
+
   chore = @chore else return
   if @now < @chore_began + chore.ticks { return }
   if chore == :wiping { @slicer.residue = none }

@@ -26,6 +26,11 @@ pub fn Slicer.needs_wipe_for(self, food: Food) -> Bool { @residue is some(other)
 pub fn Slicer.move_carriage(edit self) -> Bool {
   require @slices_to_cut > 0
 
+  // Each slice smears the blade with its food.
+  claim @residue == if result { @food } else { old @residue }
+  claim @slices_to_cut == old @slices_to_cut - Int(result)
+  claim @food == old @food and @thickness == old @thickness
+
   @stroke = (@stroke + 1) % ticks_per_stroke
   if @stroke > 0 { return false }
   @slices_to_cut -= 1
