@@ -20,6 +20,8 @@ pub fn Move.make(self, edit shop: Shop) {
   claim shop.stock.has_same_slices(old shop.stock)
     and identical(shop.stock.sold, old shop.stock.sold)
   claim identical(shop.line, old shop.line) and shop.now == old shop.now
+  claim shop.stock.only_scrapped_as(:binned, old shop.stock)
+  claim if old shop.stock.is_bench_clear() { shop.stock.is_bench_clear() }
 
   // No move cleans the blade, or cuts a wipe short.
   claim shop.slicer.residue == old shop.slicer.residue

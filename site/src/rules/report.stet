@@ -4,7 +4,7 @@ import ./day { Day }
 import ./food { Food, cents_for }
 import ./piece { weigh }
 import ./shop { Shop }
-import ./stock { Scrap, Stock, Waste }
+import ./stock { Scrap, Stock, Waste, grams_from }
 
 pub data Totals {
   served: Int,
@@ -64,10 +64,22 @@ pub data Account { name: Text, sold: Int, scraps: Int, remaining: Int, starting:
 pub Account is fields.Fields
 
 pub fn accounts(stock: Stock) -> List<Account> {
+  claim result.size == stock.pieces.size
+  claim if stock.is_bench_clear() {
+    every row in result { row.sold + row.scraps + row.remaining == row.starting }
+  }
+
   List.filled_by(stock.pieces.size, id => account(stock, id))
 }
 
 fn account(stock: Stock, id: Int) -> Account {
+  claim result.sold == grams_from(id, stock.sold)
+  claim result.starting == stock.pieces[id].starting_grams
+  claim result.remaining == stock.pieces[id].remaining_grams
+  claim if stock.is_bench_clear() {
+    result.sold + result.scraps + result.remaining == result.starting
+  }
+
   piece = stock.pieces[id]
   food = piece.shape.food
   Account {

@@ -184,6 +184,8 @@ spec fn Shop.is_about_to_sell_to(self, number: Int) -> Bool {
 }
 
 pub fn Shop.tick(edit self) {
+  claim if old @is_over() { identical(self, old self) } else { @now == old @now + 1 }
+  claim if @is_over() and not old @is_over() { @stock.is_bench_clear() }
   claim @line.carries_on(old @line)
 
   // Someone is served exactly when a wrap that fits their ticket ends, and gets what was weighed.
@@ -272,6 +274,7 @@ fn Shop.work_on_chore(edit self) {
 
 fn Shop.hand_over(edit self, number: Int) {
   proved require @chore is none
+  claim @stock.scale.is_empty() and @stock.only_scrapped_as(:refused, old @stock)
 
   if @line.offer(number, @stock.scale) is some(fault) {
     @stock.scrap_scale(:refused)
@@ -312,6 +315,9 @@ fn Shop.let_customers_in(edit self) {
 }
 
 fn Shop.clear_the_bench(edit self) {
+  claim @stock.is_bench_clear() and @stock.only_scrapped_as(:unsold, old @stock)
+  claim identical(self, Shop { ..old self, stock: @stock, slicer: @slicer })
+
   @run(0)
   @stock.scrap_scale(:unsold)
   for tray in 0..tray_count { @stock.scrap_tray(tray, :unsold) }

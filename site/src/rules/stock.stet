@@ -88,6 +88,10 @@ pub spec fn Stock.only_scrapped_as(self, reason: Waste, earlier: Stock) -> Bool 
   }
 }
 
+pub spec fn Stock.is_bench_clear(self) -> Bool {
+  @scale.size == 0 and every tray in @trays { tray.size == 0 }
+}
+
 // Nothing has been sold or scrapped, or brought back from either heap.
 spec fn Stock.is_settled_as(self, earlier: Stock) -> Bool {
   identical(@sold, earlier.sold) and identical(@scraps, earlier.scraps)
@@ -100,7 +104,7 @@ spec fn Stock.grams_cut_from(self, id: Int) -> Int {
     + @scraps.sum(scrap => if scrap.slice.piece_id == id { scrap.slice.grams } else { 0 })
 }
 
-spec fn grams_from(id: Int, slices: [Slice]) -> Int {
+pub spec fn grams_from(id: Int, slices: [Slice]) -> Int {
   slices.sum(slice => if slice.piece_id == id { slice.grams } else { 0 })
 }
 
