@@ -4,6 +4,7 @@ import ./clock { closing_time, seconds }
 import ./food { Food }
 import ./line { Person }
 import ./order { Order, Tolerance }
+import ./slicer { longest_run, thickest, thinnest }
 
 // Patience is in seconds, `leeway` is how far off a weight may be in percent, and `goal` is the
 // takings in cents that earn three stars.
@@ -25,8 +26,27 @@ const names: List<Text> = [
   "Noor", "Olu", "Pat", "Quinn", "Robin", "Sal", "Toni", "Umi", "Val", "Wen", "Xan", "Yuki", "Ziv",
 ]
 
+// A ticket has two lines, about different things, and neither asks for what the slicer can't do.
+spec fn is_reasonable(order: Order) -> Bool {
+  order.tolerances.size == 2
+    and order.tolerances[0].measure != order.tolerances[1].measure
+    and every limit in order.tolerances {
+      match limit.measure {
+        :weight => limit.low > 0 and limit.high - limit.low >= 12
+        :count => 1 <= limit.low <= limit.high <= longest_run
+        :thickness => thinnest <= limit.low <= limit.high <= thickest
+      }
+    }
+}
+
 // The day's customers, earliest first. The same seed always brings the same ones.
 pub fn Day.arrivals(self, seed: Int) -> List<Arrival> {
+  claim every arrival in result {
+    0 <= arrival.at < closing_time
+      and arrival.person.patience >= seconds(47)
+      and is_reasonable(arrival.person.order)
+  }
+
   var rng = random.new(seed), arrivals = List<Arrival>()
   for index, name in rng.sample(names, @customers) {
     person = Person {
@@ -52,6 +72,8 @@ fn arrival_time(index: Int, count: Int, edit rng: Rng) -> Int {
 }
 
 fn generate_order(day: Day, edit rng: Rng) -> Order {
+  claim is_reasonable(result)
+
   food = Food.all[rng.below(Food.all.size)]
   tolerances = match rng.below(if day == :monday { 8 } else { 9 }) {
     0..=2 => [around(100 + 25 * rng.below(4), day), thickness(3 + rng.below(2), 3)]

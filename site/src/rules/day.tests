@@ -1,7 +1,8 @@
-import ./piece { Piece, Slice }
-import ./samples { slices }
-import ./shape { Shape }
-import ./slicer { thickest, thinnest }
+import ./filling { cuts_for }
+import ./samples { cut, pass }
+import ./shop { Shop }
+import ./slicer { Thickness }
+import ./stock { Stock }
 
 test "everyone comes while the door is open, and someone is there at the start" (
   day: Day,
@@ -17,40 +18,113 @@ test "a seed repeats its day, and another seed doesn't" {
   expect Day.friday.arrivals(1) != Day.friday.arrivals(2)
 }
 
-// Cuts `switch_after` slices at one setting and the rest at another, going on to a fresh piece if
-// this one runs out.
-fn fills(order: Order, start: Piece, settings: (Size, Size), switch_after: Int) -> Bool {
-  var piece = copy start, parcel = List<Slice>()
-  for index in 0..40 {
-    if piece.is_down_to_heel() { piece = Piece(start.shape) }
-    layers = if index < switch_after { settings.0 } else { settings.1 }
-    parcel.append(slices(order.food, layers, [piece.cut(layers)]))
-    if order.fault(parcel) is none { return true }
-  }
-
-  false
-}
-
-fn can_fill(order: Order, piece: Piece) -> Bool {
-  for switch_after in 0..6 {
-    for first in thinnest..=thickest {
-      for second in thinnest..=thickest {
-        if fills(order, piece, (first, second), switch_after) { return true }
+// Each order that anyone places in the week, once.
+fn all_orders() -> List<Order> {
+  var orders = List<Order>()
+  for day in Day.all {
+    for seed in 0..100 {
+      for arrival in day.arrivals(seed) {
+        if not orders.has(arrival.person.order) { orders.push(arrival.person.order) }
       }
     }
   }
 
-  false
+  orders
 }
 
-test "Saturday's fussy orders can be filled from anywhere along a piece" {
-  seed = each(0..20)
-  var rng = random.new(seed)
-  for arrival in Day.saturday.arrivals(seed) {
-    var piece = Piece(Shape.generate(arrival.person.order.food, edit rng))
-    while not piece.is_down_to_heel() {
-      expect can_fill(arrival.person.order, piece)
-      _ = piece.cut(12)
+test "every order of the week can be filled from every half millimeter of a piece" {
+  set_time_limit(120s)
+  orders = all_orders()
+
+  // For each food there are 48 by weight, 12 by count, 5 by thickness and 14 by count and weight.
+  expect orders.size == 3 * 79
+  for seed in 0..40 {
+    for food in Food.all {
+      var stock = Stock(seed), piece = copy stock.open_piece(food)
+      stock.replace_piece(food, 0)
+      wanted = orders.filter(order => order.food == food)
+      while not piece.is_down_to_heel() {
+        expect wanted.filter(order => cuts_for(order, piece, stock.open_piece(food)) is none) == []
+        _ = piece.cut(1)
+      }
     }
   }
+}
+
+// From the shortest that the clamp holds to nearly all of the shortest piece.
+type LayersLeft = Int where 14 <= it <= 178
+
+// This person has just come in, to find their food partly cut and another food on the blade.
+fn shop_for(person: Person, seed: Int, layers_left: LayersLeft) -> Shop {
+  (food, at) = (person.order.food, seconds(30))
+  var shop = Shop(seed, [Arrival { at, person }])
+  while shop.stock.open_piece(food).remaining_layers() > layers_left {
+    extra = shop.stock.open_piece(food).remaining_layers() - layers_left
+    throw_away(edit shop, food, if extra > 12 { 11 } else { extra })
+  }
+
+  throw_away(edit shop, if food == :ham { :cheese } else { :ham }, 4)
+  pass(edit shop, at - shop.now)
+  shop
+}
+
+fn throw_away(edit shop: Shop, food: Food, thickness: Thickness) {
+  shop.set_dial(thickness)
+  cut(edit shop, food, 1)
+  shop.bin_tray(0)
+}
+
+fn plan(shop: Shop, order: Order) -> List<Thickness>? {
+  var later = copy shop.stock
+  later.replace_piece(order.food, shop.now)
+  cuts_for(order, shop.stock.open_piece(order.food), later.open_piece(order.food))
+}
+
+// Plays the plan on the real slicer, and says whether No. 1 bought the parcel.
+fn is_served(edit shop: Shop) -> Bool {
+  order = copy shop.line.customers[0].person.order
+  cuts = plan(shop, order) else return false
+  for thickness in cuts {
+    shop.set_dial(thickness)
+    cut(edit shop, order.food, 1)
+    shop.weigh_all(0)
+  }
+
+  shop.wrap(1)
+  pass(edit shop, 25)
+  shop.line.customers[0].status is :served(_)
+}
+
+test "the least patient customer can be served any order, even as the piece runs out" {
+  set_time_limit(120s)
+  for seed, order in all_orders() {
+    for layers_left in [14, 15, 25, 26, 50, 90] {
+      person = Person { name: "Ada", looks: 0, order, patience: seconds(47) }
+      var shop = shop_for(person, seed, layers_left)
+      expect is_served(edit shop)
+    }
+  }
+}
+
+test "any day's customer can be served in time, with at most one slice thrown away" (
+  day: Day,
+  seed: u32,
+  layers_left: LayersLeft,
+) {
+  set_time_limit(120s)
+  for arrival in day.arrivals(seed) {
+    var shop = shop_for(arrival.person, seed, layers_left)
+    order = arrival.person.order
+    if plan(shop, order) is none { throw_away(edit shop, order.food, 12) }
+    expect is_served(edit shop)
+  }
+}
+
+// This is the bacon of Saturday in ?seed=2877. Four of the first 30,000 seeds have one like it.
+test "where four of the thickest slices are too light, throwing one away reaches the next piece" {
+  order = Order { food: :bacon, tolerances: [count(4, 0), around(80, :saturday)] }
+  var shop = shop_for(Person { name: "Ada", looks: 0, order, patience: seconds(47) }, 17267, 53)
+  expect plan(shop, order) is none
+  throw_away(edit shop, :bacon, 12)
+  expect is_served(edit shop)
 }

@@ -1,0 +1,43 @@
+// Works out how to set the dial for an order, as a player who knew every weight could.
+import ./order { Order }
+import ./piece { Piece, Slice }
+import ./samples { slices }
+import ./slicer { Thickness, thickest, thinnest }
+
+// The thickness of each slice in a run that fills the order with none to spare. The dial is turned
+// at most once, and `next` takes over if the piece runs out.
+pub fn cuts_for(order: Order, piece: Piece, next: Piece) -> List<Thickness>? {
+  for turn_after in 0..6 {
+    for first in reverse thinnest..=thickest {
+      for second in reverse thinnest..=thickest {
+        if (first == second) != (turn_after == 0) { continue }
+        if not order.can_use(order.food, first) or not order.can_use(order.food, second) {
+          continue
+        }
+
+        if try_run(order, piece, next, (first, second), turn_after) is some(cuts) { return cuts }
+      }
+    }
+  }
+
+  none
+}
+
+fn try_run(
+  order: Order,
+  start: Piece,
+  next: Piece,
+  settings: (Thickness, Thickness),
+  turn_after: Int,
+) -> List<Thickness>? {
+  var piece = copy start, parcel = List<Slice>(), cuts = List<Thickness>()
+  while order.fault(parcel) is some(fault) {
+    if fault is :over(_) { return none }
+    if piece.is_down_to_heel() { piece = copy next }
+    layers = if cuts.size < turn_after { settings.0 } else { settings.1 }
+    parcel.append(slices(order.food, layers, [piece.cut(layers)]))
+    cuts.push(layers)
+  }
+
+  cuts
+}
