@@ -1,4 +1,4 @@
-// Steps that the page tests share. They all play this Monday:
+// Steps that the page tests share. Most of them play this Monday:
 //
 //   No. 1  bacon  151–199 g   1.5–3 mm  78 s of patience
 //   No. 2  ham    86–114 g    2–3.5 mm  84 s
@@ -7,13 +7,17 @@
 // The bacon weighs 608 g, and its 2 mm slices weigh 19, 20, 20, 19, 19, 19, 18, 18, 18, 18, 17, 17…
 // The ham weighs 1,197 g, and its 2 mm slices weigh 20, 23, 23, 26, 26…
 import test_tabs { BrowserTab, css, open_tab, wait }
+import ./rules/day { Day }
 
-pub fn open_shop() -> BrowserTab {
-  tab = open_tab("/?seed=6")
+pub fn open_shop() -> BrowserTab { open_day(:monday, seed: 6) }
+
+pub fn open_day(day: Day, seed: Int) -> BrowserTab {
+  tab = open_tab("/?seed={seed}")
   tab.set_frame_rate(10)
 
   // Sound would move a test to Chromium, which is far slower at playing a whole day.
   tab.click("Sound")
+  if day != :monday { tab.click(day.label) }
   tab.click("Open the shop")
   tab
 }

@@ -1,5 +1,5 @@
 import ./filling { cuts_for }
-import ./samples { cut, pass }
+import ./samples { all_orders, cut, pass }
 import ./shop { Shop }
 import ./slicer { Thickness }
 import ./stock { Stock }
@@ -16,20 +16,6 @@ test "everyone comes while the door is open, and someone is there at the start" 
 test "a seed repeats its day, and another seed doesn't" {
   expect Day.friday.arrivals(1) == Day.friday.arrivals(1)
   expect Day.friday.arrivals(1) != Day.friday.arrivals(2)
-}
-
-// Each order that anyone places in the week, once.
-fn all_orders() -> List<Order> {
-  var orders = List<Order>()
-  for day in Day.all {
-    for seed in 0..100 {
-      for arrival in day.arrivals(seed) {
-        if not orders.has(arrival.person.order) { orders.push(arrival.person.order) }
-      }
-    }
-  }
-
-  orders
 }
 
 test "every order of the week can be filled from every half millimeter of a piece" {

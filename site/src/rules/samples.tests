@@ -1,5 +1,5 @@
 // Orders and parcels that several files' tests use.
-import ./day { Arrival }
+import ./day { Arrival, Day }
 import ./food { Food }
 import ./line { Person }
 import ./order { Order, Tolerance }
@@ -20,6 +20,20 @@ pub fn by_count(food: Food, count: Int) -> Order {
       Tolerance { measure: :thickness, low: 4, high: 6 },
     ],
   }
+}
+
+// Each order that anyone places in the week, once.
+pub fn all_orders() -> List<Order> {
+  var orders = List<Order>()
+  for day in Day.all {
+    for seed in 0..100 {
+      for arrival in day.arrivals(seed) {
+        if not orders.has(arrival.person.order) { orders.push(arrival.person.order) }
+      }
+    }
+  }
+
+  orders
 }
 
 pub fn wanting(food: Food, count: Int, patience: Int = 600) -> Person {

@@ -1,0 +1,72 @@
+import test_tabs { css, open_tab, wait }
+import ../playing { cut, open_day, wrap }
+import ../rules/day { Day }
+import ../rules/order { Measure, Order, Tolerance }
+import ../rules/samples { all_orders }
+
+// Reads a line such as "Cut 1.5–3 mm" as a player would, with none of the code that wrote it.
+fn read_tolerance(line: Str) -> Tolerance? {
+  (measure, figures, steps_per_unit) = match line.words().list() {
+    ["Weight", figures, "g"] => (Measure.weight, figures, 1.0)
+    ["Slices", figures] => (Measure.count, figures, 1.0)
+    ["Cut", figures, "mm"] => (Measure.thickness, figures, 2.0)
+    else => return none
+  }
+
+  (low, high) = figures.cut_text("–")
+  Tolerance {
+    measure,
+    low: try whole_steps(low, steps_per_unit),
+    high: try whole_steps(high else low, steps_per_unit),
+  }
+}
+
+fn whole_steps(figure: Str, steps_per_unit: F64) -> Int? {
+  steps = (try figure.to_float()) * steps_per_unit
+  if steps == steps.floor() { steps.to_int() } else { none }
+}
+
+test "every tolerance of the week reads back as the one that decides the sale" {
+  for order in all_orders() {
+    for limit in order.tolerances {
+      expect read_tolerance("{words.measure(limit.measure)} {words.tolerance(limit)}") == limit
+    }
+  }
+}
+
+test "all week, each ticket prints its own customer's whole order" with test_tabs {
+  set_time_limit(120s)
+  day = Day.all[each(0..6)]
+  tab = open_day(day, seed: 4)
+  tab.set_frame_rate(2)
+  var now = 0
+  wait(1s)
+  for index, arrival in day.arrivals(4 * 6 + Int(day)) {
+    wait(100ms * (arrival.at - now))
+    now = arrival.at
+    ticket = "#customer-{index + 1} .ticket"
+    order = arrival.person.order
+    expect tab.texts(css("{ticket} .heading b")).map(text => text.lower_ascii())
+      == ["no. {index + 1}", order.food.name]
+    expect tab.texts(css("{ticket} .tolerance")).map(line => read_tolerance(line))
+      == order.tolerances.map(limit => some(limit))
+  }
+}
+
+// This ham's slices weigh 19, 21, 21, 22, 23, 24 and 24 g, and the last to be cut is weighed first.
+test "a ticket that asks for a count and a weight is held to both" with test_tabs {
+  (cut_count, weighed_count, unmet, remark) = each(
+    (5, 4, "", "Just the thing."),
+    (6, 4, "Weight 71–89 g 90 g", "Too heavy!"),
+    (7, 3, "Slices 4 3", "Too few slices!"),
+  )
+
+  tab = open_day(:tuesday, seed: 4)
+  expect tab.texts(css("#customer-1 .tolerance")) == ["Slices 4", "Weight 71–89 g"]
+  cut(tab, "ham", cut_count)
+  for _ in 0..weighed_count { tab.click("Weigh 1 from tray 1") }
+  expect tab.texts(css(".unmet")).join(", ") == unmet
+  wrap(tab)
+  expect tab.texts(css("#customer-1 .remark")) == [remark]
+  expect tab.count(css("#customer-1 .paid")) == Int(unmet.is_empty())
+}
