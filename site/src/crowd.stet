@@ -38,6 +38,8 @@ pub fn figures(shop: Shop) -> List<Figure> {
 
 // A long wait wears people down, but only being passed over makes them cross.
 pub fn mood(customer: Customer) -> Mood {
+  claim (result == :cross) == (customer.passed_over_by.size > 0)
+
   if customer.is_offended() { return :cross }
   if customer.status is :served(_) { return :pleased }
   if customer.patience_left < about_to_leave { return :weary }

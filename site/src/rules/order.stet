@@ -26,9 +26,32 @@ pub spec fn Order.is_met_by(self, parcel: [Slice]) -> Bool {
     }
 }
 
+// Whether this complaint about the parcel would be true.
+spec fn Order.is_fair_complaint(self, fault: Fault, parcel: [Slice]) -> Bool {
+  match fault {
+    :empty => parcel.size == 0
+    :wrong_food => any slice in parcel { slice.food != @food }
+    :under(measure) => any limit in @tolerances {
+      limit.measure == measure and match measure {
+        :weight => parcel.sum(slice => slice.grams) < limit.low
+        :count => parcel.size < limit.low
+        :thickness => any slice in parcel { slice.thickness < limit.low }
+      }
+    }
+    :over(measure) => any limit in @tolerances {
+      limit.measure == measure and match measure {
+        :weight => parcel.sum(slice => slice.grams) > limit.high
+        :count => parcel.size > limit.high
+        :thickness => any slice in parcel { slice.thickness > limit.high }
+      }
+    }
+  }
+}
+
 // The first reason to refuse this parcel, or none if the customer will buy it.
 pub fn Order.fault(self, parcel: [Slice]) -> Fault? {
   claim (result is none) == @is_met_by(parcel)
+  claim if result is some(fault) { @is_fair_complaint(fault, parcel) }
 
   if parcel.is_empty() { return :empty }
   if parcel.any(slice => slice.food != @food) { return :wrong_food }
