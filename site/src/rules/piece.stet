@@ -1,5 +1,6 @@
 // A piece is weighed once, as a row of layers of whole grams. A slice is a run of those layers, so
 // cutting never has anything to round.
+import random { Rng }
 import ./food { Food }
 import ./shape { Shape }
 
@@ -52,6 +53,28 @@ pub fn Piece.new(take shape: Shape) -> Piece {
     layers,
     layers_cut: 0,
   }
+}
+
+// Draws shapes until one is fit for the case, which is nearly always the first.
+pub fn Piece.generate(food: Food, edit rng: Rng) -> Piece {
+  claim result.shape.food == food and result.remaining_layers() >= 180
+  claim result.remaining_grams == result.starting_grams
+
+  loop {
+    piece = Piece(Shape.generate(food, edit rng))
+    if piece.has_varied_slices() { return piece }
+  }
+}
+
+// A slight taper can be lost in the rounding, or canceled by holes that dwindle along with it.
+fn Piece.has_varied_slices(self) -> Bool {
+  thickness = 4 * layers_per_millimeter
+  var weights = List<Int>()
+  for start in 0..=@layers.size - shortest_grip by thickness {
+    weights.push(@layers[start..start + thickness].sum())
+  }
+
+  Set.of(weights).size * 2 > weights.size
 }
 
 pub fn Piece.remaining_layers(self) -> Int { @layers.size - @layers_cut }

@@ -2,7 +2,7 @@ import random
 
 fn generated(food: Food, seed: Int) -> Piece {
   var rng = random.new(seed)
-  Piece(Shape.generate(food, edit rng))
+  Piece.generate(food, edit rng)
 }
 
 fn slice_up(take piece: Piece, thickness: Size) -> List<Int> {
@@ -19,6 +19,15 @@ test "slices at one setting get much lighter toward the tail" (food: Food, seed:
   weights = slice_up(generated(food, seed), 8)
   expect (weights.last() else 0) * 10 < (weights.max() else 0) * 6
   expect Set.of(weights).size * 2 > weights.size
+}
+
+test "a piece whose slices would mostly tie is drawn again" {
+  (food, seed) = each((Food.cheese, 1552), (Food.bacon, 17572))
+  var rng = random.new(seed)
+  first = slice_up(Piece(Shape.generate(food, edit rng)), 8)
+  expect Set.of(first).size * 2 <= first.size
+  kept = slice_up(generated(food, seed), 8)
+  expect Set.of(kept).size * 2 > kept.size
 }
 
 test "a slice weighs what its shape says, to the gram" (food: Food, seed: u32) {

@@ -2,7 +2,6 @@
 import random
 import ./food { Food }
 import ./piece { Piece, Slice }
-import ./shape { Shape }
 
 pub const tray_count = 3
 
@@ -114,7 +113,7 @@ pub fn Stock.new(seed: Int) -> Stock {
 
 fn generate_piece(seed: Int, id: Int, food: Food) -> Piece {
   var rng = random.stream(seed, id)
-  Piece(Shape.generate(food, edit rng))
+  Piece.generate(food, edit rng)
 }
 
 // Whether this is the latest piece of its food.
