@@ -24,7 +24,10 @@ test "every order of the week can be filled from every half millimeter of a piec
 
   // For each food there are 48 by weight, 12 by count, 5 by thickness and 14 by count and weight.
   expect orders.size == 3 * 79
-  for seed in 0..40 {
+
+  // These first draw a bacon so thin that four of the thickest slices can be too light.
+  thin_bacons: List<Int> = [4490, 11836, 13363, 17267]
+  for seed in List.filled_by(40, index => Int(index)) + thin_bacons {
     for food in Food.all {
       var stock = Stock(seed), piece = copy stock.open_piece(food)
       stock.replace_piece(food, 0)
@@ -92,7 +95,7 @@ test "the least patient customer can be served any order, even as the piece runs
   }
 }
 
-test "any day's customer can be served in time, with at most one slice thrown away" (
+test "any day's customer can be served in time, with no slice to spare" (
   day: Day,
   seed: u32,
   layers_left: LayersLeft,
@@ -100,17 +103,6 @@ test "any day's customer can be served in time, with at most one slice thrown aw
   set_time_limit(120s)
   for arrival in day.arrivals(seed) {
     var shop = shop_for(arrival.person, seed, layers_left)
-    order = arrival.person.order
-    if plan(shop, order) is none { throw_away(edit shop, order.food, 12) }
     expect is_served(edit shop)
   }
-}
-
-// This is the bacon of Saturday in ?seed=2877. Four of the first 30,000 seeds have one like it.
-test "where four of the thickest slices are too light, throwing one away reaches the next piece" {
-  order = Order { food: :bacon, tolerances: [count(4, 0), around(80, :saturday)] }
-  var shop = shop_for(Person { name: "Ada", looks: 0, order, patience: seconds(47) }, 17267, 53)
-  expect plan(shop, order) is none
-  throw_away(edit shop, :bacon, 12)
-  expect is_served(edit shop)
 }

@@ -62,7 +62,7 @@ pub fn Piece.generate(food: Food, edit rng: Rng) -> Piece {
 
   loop {
     piece = Piece(Shape.generate(food, edit rng))
-    if piece.has_varied_slices() { return piece }
+    if piece.has_varied_slices() and piece.is_stout_enough() { return piece }
   }
 }
 
@@ -75,6 +75,16 @@ fn Piece.has_varied_slices(self) -> Bool {
   }
 
   Set.of(weights).size * 2 > weights.size
+}
+
+// Saturday's order for four slices needs 74 g, and the dial stops at 6 mm.
+fn Piece.is_stout_enough(self) -> Bool {
+  stretch = 4 * 6 * layers_per_millimeter
+  for start in 0..=@layers.size - stretch {
+    if @layers[start..start + stretch].sum() < 74 { return false }
+  }
+
+  true
 }
 
 pub fn Piece.remaining_layers(self) -> Int { @layers.size - @layers_cut }
