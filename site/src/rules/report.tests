@@ -1,4 +1,5 @@
 import ./line { Customer }
+import ./move { Move }
 import ./order { Order }
 import ./piece { Piece, Slice }
 import ./samples { cut, pass, serve, shop_with, slices, wanting }
@@ -104,4 +105,55 @@ test "the till adds up a tipper, someone passed over, a walkout and scraps of ea
   }
 
   expect Totals(shop).takings() == 249
+}
+
+// A player who mixes real work, for any ticket, with presses that make no sense.
+type Whim = press(Move) | idle(ticks: u8) | fill(choice: u8)
+type Whims = List<Whim> where it.size <= 30
+
+fn play_whims(day: Day, seed: Int, whims: [Whim]) -> Shop {
+  var shop = Shop(seed, day.arrivals(seed))
+  while not shop.is_over() {
+    pass(edit shop, thinking_time)
+    for whim in whims {
+      waiting = shop.line.waiting()
+      match whim {
+        :press(move) => move.make(edit shop)
+        :idle(ticks) => pass(edit shop, ticks)
+        :fill(choice) => if not waiting.is_empty() {
+          fill(edit shop, waiting[choice % waiting.size])
+        }
+      }
+    }
+  }
+
+  shop
+}
+
+fn in_cutting_order(heap: [Slice]) -> List<Slice> { heap.sorted_by(slice => slice.cut_at) }
+
+// The claims cover only calls that return, so this also shows that a day ends without a panic.
+test "however a day is played, its receipt agrees with the parcels and the pieces" (
+  day: Day,
+  seed: u32,
+  whims: Whims,
+) {
+  set_time_limit(120s)
+  shop = play_whims(day, seed, whims)
+  var bought = List<Slice>()
+  for customer in shop.line.customers {
+    if customer.status is :served(parcel) { bought.extend(parcel) }
+  }
+
+  totals = Totals(shop)
+  expect in_cutting_order(bought) == in_cutting_order(shop.stock.sold)
+  expect totals.served + totals.walkouts == day.customers
+  expect totals.grams_sold + totals.grams_scrapped
+    == shop.stock.pieces.sum(piece => piece.starting_grams - piece.remaining_grams)
+
+  // These are in hundredths of a cent. Each parcel is rounded once, and so is each food's scrap.
+  sales = bought.sum(slice => slice.grams * slice.food.price)
+  scraps = shop.stock.scraps.sum(scrap => scrap.slice.grams * scrap.slice.food.price / 2)
+  expect (100 * totals.sales - sales).abs() <= 50 * totals.served
+  expect (100 * totals.scrap_cost - scraps).abs() <= 50 * Food.all.size
 }
