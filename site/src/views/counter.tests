@@ -1,5 +1,5 @@
-import test_tabs { css, open_tab, wait }
-import ../playing { cut, open_day, wrap }
+import test_tabs { css, wait }
+import ../playing { cut, open_day, open_shop, wrap }
 import ../rules/day { Day }
 import ../rules/order { Measure, Order, Tolerance }
 import ../rules/samples { all_orders }
@@ -69,4 +69,43 @@ test "a ticket that asks for a count and a weight is held to both" with test_tab
   wrap(tab)
   expect tab.texts(css("#customer-1 .remark")) == [remark]
   expect tab.count(css("#customer-1 .paid")) == Int(unmet.is_empty())
+}
+
+test "a ticket for a thickness is held to the half millimeter, and to its count" with test_tabs {
+  (dial, count, remark) = each(
+    ("3", 5, "Too thin!"),
+    ("5", 5, "Too thick!"),
+    ("4", 7, "Too many slices!"),
+    ("4", 6, "See you next week."),
+  )
+
+  tab = open_shop()
+  tab.type("Dial", dial)
+  cut(tab, "bacon", count)
+  tab.click("Weigh all of tray 1")
+  tab.click(css("#customer-3 .ticket"))
+  wrap(tab)
+
+  // Those ahead object only if there was a sale.
+  objections = if remark.ends_with("!") { 0 } else { 2 }
+  expect tab.texts(css("#customer-3 .remark")) == [remark]
+  expect tab.texts(css(".remark")).count(said => said == "I was before No. 3!") == objections
+  expect tab.count(css(".grudge")) == objections
+}
+
+test "someone who was passed over pays for their parcel and no more" with test_tabs {
+  tab = open_shop()
+  cut(tab, "bacon", 5)
+  tab.click("Weigh all of tray 1")
+  tab.click(css("#customer-3 .ticket"))
+  tab.click("Cut 9")
+  wrap(tab)
+  wait(5s)
+  tab.click("Weigh all of tray 1")
+  expect tab.texts(css("output")) == ["157 g"]
+  wrap(tab)
+
+  // That's 157 g at $3.20.
+  expect tab.texts(css("#customer-1 .stamp")) == ["+$5.02"]
+  expect tab.texts(css("#customer-1 .remark")) == ["About time."]
 }
