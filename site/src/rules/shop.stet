@@ -176,41 +176,46 @@ pub fn Shop.wrap(edit self, number: Int) {
   @chore_began = @now
 }
 
-// Whether the next tick finishes wrapping a parcel for this number, and it fits their ticket.
-spec fn Shop.is_about_to_sell_to(self, number: Int) -> Bool {
+// Whether a parcel for this number is wrapped by that time, and fits their ticket.
+spec fn Shop.sells_to(self, number: Int, time: Int) -> Bool {
   @chore == :wrapping(number)
-    and @now + 1 >= @chore_began + 25
+    and time >= @chore_began + 25
     and @line.customers[number - 1].person.order.is_met_by(@stock.scale)
+}
+
+// Someone is served exactly when a wrap that fits their ticket ends, and gets what was weighed.
+spec fn Shop.has_served_just_the_buyer(self, earlier: Shop) -> Bool {
+  every i, was in earlier.line.customers {
+    if earlier.sells_to(was.number, @now) {
+      @line.customers[i].status is :served(parcel) and identical(parcel, earlier.stock.scale)
+    } else {
+      was.status is :served(_) or @line.customers[i].status is not :served(_)
+    }
+  }
+}
+
+// A sale is the only thing that offends anyone, and then just those who were waiting ahead.
+spec fn Shop.has_offended_just_those_ahead(self, earlier: Shop) -> Bool {
+  every i, was in earlier.line.customers {
+    if earlier.chore is some(:wrapping(buyer))
+        and earlier.sells_to(buyer, @now)
+        and was.status is :waiting
+        and was.number < buyer {
+      @line.customers[i].passed_over_by == was.passed_over_by + [buyer]
+    } else {
+      @line.customers[i].passed_over_by == was.passed_over_by
+    }
+  }
 }
 
 pub fn Shop.tick(edit self) {
   claim if old @is_over() { identical(self, old self) } else { @now == old @now + 1 }
   claim if @is_over() and not old @is_over() { @stock.is_bench_clear() }
   claim @line.carries_on(old @line)
-
-  // Someone is served exactly when a wrap that fits their ticket ends, and gets what was weighed.
-  claim every i, was in old @line.customers {
-    if old @is_about_to_sell_to(was.number) {
-      @line.customers[i].status is :served(parcel) and identical(parcel, old @stock.scale)
-    } else {
-      was.status is :served(_) or @line.customers[i].status is not :served(_)
-    }
-  }
-
-  // A sale is the only thing that offends anyone, and then just those who were waiting ahead.
-  claim every i, customer in @line.customers {
-    if (old @line.customers).get(i) is some(was) {
-      if old @wrapping_for() is some(buyer)
-          and old @is_about_to_sell_to(buyer)
-          and was.status is :waiting
-          and was.number < buyer {
-        customer.passed_over_by == was.passed_over_by + [buyer]
-      } else {
-        customer.passed_over_by == was.passed_over_by
-      }
-    } else {
-      customer.status is :waiting and customer.passed_over_by.is_empty()
-    }
+  claim @has_served_just_the_buyer(old self)
+  claim @has_offended_just_those_ahead(old self)
+  claim every i in old @line.customers.size..@line.customers.size {
+    @line.customers[i].status is :waiting and @line.customers[i].passed_over_by.is_empty()
   }
 
   // Waiting costs one tick of patience, and being passed over costs eight seconds more.
@@ -260,6 +265,15 @@ fn Shop.work_on_chore(edit self) {
   spec is_wiped = old @chore == :wiping and old @now >= old @chore_began + seconds(4)
   claim if is_wiped { @slicer.residue is none } else { @slicer.residue == old @slicer.residue }
 
+  claim @now == old @now and @line.carries_on(old @line)
+  claim @line.customers.size == old @line.customers.size
+  claim @has_served_just_the_buyer(old self)
+  claim @has_offended_just_those_ahead(old self)
+  claim every i, was in old @line.customers {
+    slights = @line.customers[i].passed_over_by.size - was.passed_over_by.size
+    @line.customers[i].patience_left == was.patience_left - slights * seconds(8)
+  }
+
   chore = @chore else return
   if @now < @chore_began + chore.ticks { return }
   if chore == :wiping { @slicer.residue = none }
@@ -294,6 +308,22 @@ fn Shop.dry_slices(edit self) {
 }
 
 fn Shop.keep_customers_waiting(edit self) {
+  claim identical(self, Shop { ..old self, line: @line, log: @log })
+  claim @line.carries_on(old @line) and @line.customers.size == old @line.customers.size
+  claim every i, was in old @line.customers {
+    @line.customers[i].passed_over_by == was.passed_over_by
+      and @line.customers[i].patience_left == was.patience_left - Int(was.status is :waiting)
+  }
+
+  // Only someone whose parcel is being wrapped stays on with no patience left.
+  claim every i, was in old @line.customers {
+    if was.status is :waiting {
+      customer = @line.customers[i]
+      stays = customer.patience_left > 0 or @chore == :wrapping(was.number)
+      if stays { customer.status is :waiting } else { customer.status is :walked_out }
+    }
+  }
+
   numbers = @line.waiting().map(customer => customer.number)
   @line.wait(@wrapping_for())
   for number in numbers {
@@ -302,6 +332,7 @@ fn Shop.keep_customers_waiting(edit self) {
 }
 
 fn Shop.let_customers_in(edit self) {
+  claim identical(self, Shop { ..old self, line: @line, log: @log })
   claim @line.customers.size >= old @line.customers.size
   claim every i, was in old @line.customers { identical(@line.customers[i], was) }
   claim every i in old @line.customers.size..@line.customers.size {
