@@ -23,24 +23,60 @@ address to get the same customers and pieces as a friend.
 
 ## The rules
 
-The first three are the brief's. These four are proved, for every call that returns:
+### What's proved
 
-- **Every gram is accounted for.** A piece's slices on the trays, on the scale and sold, its scraps
-  and what remains of it always add up to its starting weight in whole grams (`rules/stock.stet`).
-- **The order decides.** A parcel is bought exactly when it isn't empty, is all the right food, and
-  is within each of the order's tolerances, ends included (`rules/order.stet`, `rules/line.stet`).
-- **Only those passed over take offense.** A sale offends everyone who's still waiting with an
-  earlier number, and nobody else. A refusal or a long wait offends nobody (`rules/line.stet`).
-- **The slicer never cuts one food while another is on the blade** (`rules/shop.stet`). That cutting
-  smears the blade, and how long a wipe takes, are only tested.
+The first three are the brief's. Each proof covers the calls that return, so none rules out a panic.
 
-The rest is only tested. That includes that a ticket prints its order's tolerances, that the parcel
-on the scale is the one that's handed over, all the money, and the figures and drawings on the page.
-Tests also check that a sample of the fussiest orders can be filled all along a piece, and that a
-simulated clerk serves more of Saturday's crowd by combining orders. No test listens to the sounds or
-watches the animations.
+- **Every gram is accounted for** (`rules/stock.stet`, `rules/report.stet`). A piece's slices on the
+  trays, on the scale and sold, its scraps and what remains of it always add up to its starting
+  weight in whole grams. Closing clears the bench, and then each row of the closing table adds up.
+- **The order decides** (`rules/order.stet`, `rules/shop.stet`). When a wrap ends, the parcel is
+  bought exactly when it isn't empty, is all the right food, and is within each of the order's
+  tolerances, ends included. The reason for a refusal is always true. That a ticket prints those
+  tolerances, and the wording of a complaint, are only tested.
+- **Only those passed over take offense** (`rules/line.stet`, `rules/shop.stet`). A sale offends
+  everyone who's still waiting with an earlier number, and nobody else. A refusal, a long wait or an
+  arrival neither adds a grudge nor clears one. What the offended say is only tested.
+- **A buyer gets what was weighed** (`rules/shop.stet`, `rules/move.stet`). No move changes a parcel
+  during its wrap, the buyer gets the slices that were on the scale, and the slices that count as
+  sold are exactly those in customers' parcels. A refused parcel becomes scraps.
+- **A slice stays what it was** (`rules/stock.stet`). It has the food, thickness and weight that came
+  off its piece, and lands unchanged wherever it's moved. A tray holds one food at one thickness.
+  That the weights follow the piece's shape, that the dial sets the thickness, and when slices dry
+  out are only tested.
+- **Patience runs down evenly** (`rules/line.stet`, `rules/shop.stet`). A tick of waiting costs one
+  tick of it, and being passed over costs eight seconds. Someone walks out exactly when they have
+  none left and their parcel isn't being wrapped. Nothing changes for anyone who has left.
+- **Changing foods means wiping the blade** (`rules/slicer.stet`, `rules/shop.stet`). Each slice
+  smears it, a wipe takes four seconds, and no food is cut while another is on it. Any two slices of
+  different foods were cut at least five seconds apart.
+- **Only buyers pay** (`rules/line.stet`). They pay for their parcel's weight to the nearest cent,
+  and tip from 0 to 40% of that by the patience that they have left. Someone who was passed over
+  never tips, and a walkout pays nothing. The day's tips are at most 40% of its sales. The receipt's
+  exact totals and the stars are only tested.
+- **No ticket asks for more than the dial and the keypad allow** (`rules/day.stet`), and everyone
+  is due before the door shuts. That an order's weight can be hit is only tested.
 
-Where the brief was silent:
+### What's checked as the game runs
+
+Each new piece is checked, and drawn again if it fails. Its 4 mm slices must have more than half as
+many different weights as there are slices, and any four 6 mm slices in a row must reach 74 g.
+
+### What's only tested
+
+- **That the shop gets anything done.** The proofs would allow a slicer that never started, or a wrap
+  that never began. A simulated clerk plays whole days, and serves more of Saturday's crowd by
+  combining orders. Other days are played at random, and their receipts checked.
+- **That orders can be filled.** All 237 orders of the week are filled from every half millimeter of
+  132 pieces, going on to the piece that really comes next, with no slice to spare. Each is also
+  served on the slicer at six places along a piece, within the shortest patience. These tests know
+  every weight, may turn the dial once, and have only one customer at a time.
+- **All that the page shows,** and that its controls make the right moves. Every tolerance that can
+  be printed is read back, and so is every ticket on the page through one week.
+
+No test listens to the sounds or watches the animations.
+
+### Where the brief was silent
 
 - Being passed over costs eight seconds of patience each time, and the whole tip.
 - Customers pay by weight, and tip up to 40% by the patience that they have left. Scraps cost half
@@ -48,6 +84,8 @@ Where the brief was silent:
 - Scraps are refused parcels, the heel of each finished piece, slices left on a tray 25 seconds
   after they were cut, whatever you throw away, and whatever is on the bench at closing.
 - A tray holds one food at one thickness, and the slicer waits if it has no tray to fill.
+- The blade is smeared when a slice falls, so a run that's stopped before its first slice adds no
+  wipe.
 - Nobody walks out while their parcel is being wrapped.
 - The door shuts at three, and the day ends when the last customer has gone.
 - Weights are whole grams, so two neighboring slices can weigh the same, especially thin ones.
