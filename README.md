@@ -54,8 +54,8 @@ The first three are the brief's. Each proof covers the calls that return, so non
   and tip from 0 to 40% of that by the patience that they have left. Someone who was passed over
   never tips, and a walkout pays nothing. The day's tips are at most 40% of its sales. The receipt's
   exact totals and the stars are only tested.
-- **No ticket asks for more than the dial and the keypad allow** (`rules/day.stet`), and everyone
-  is due before the door shuts. That an order's weight can be hit is only tested.
+- **An order's thickness is on the dial, and its count is on the keypad** (`rules/day.stet`).
+  Everyone is due before the door shuts. That an order's weight can be hit is only tested.
 
 ### What's checked as the game runs
 
