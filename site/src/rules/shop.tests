@@ -102,3 +102,18 @@ test "whatever is pressed, customers get just what the stock counts as sold" (
     expect shop.line.customers.sum(customer => customer.grams_bought()) == weigh(shop.stock.sold)
   }
 }
+
+fn second_ham_after(foods: [Food]) -> Int {
+  var shop = shop_with([])
+  shop.set_dial(12)
+  for food in foods {
+    for _ in 0..2 { cut(edit shop, food, 12) }
+  }
+
+  expect shop.stock.pieces.size == 5
+  shop.stock.open_piece(:ham).starting_grams
+}
+
+test "two friends get the same second ham, though one of them finishes the bacon first" {
+  expect second_ham_after([:ham, :bacon]) == second_ham_after([:bacon, :ham])
+}
