@@ -1,4 +1,5 @@
 import ./piece { weigh }
+import ./shape { Shape }
 
 fn tray_sizes(stock: Stock) -> List<Int> { stock.trays.map(tray => Int(tray.size)) }
 
@@ -41,4 +42,31 @@ test "a replaced piece is all in its slices and its heel" {
   stock.replace_piece(:bacon, 0)
   expect stock.open_id(:bacon) == 3 and stock.pieces[1].remaining_grams == 0
   expect weigh(stock.trays[0]) + stock.scraps[0].slice.grams == stock.pieces[1].starting_grams
+}
+
+type Work = cut(Food, layers: u8) | finish(Food)
+type Shift = List<Work> where it.size <= 20
+
+fn shapes_of(stock: Stock, food: Food) -> List<Shape> {
+  stock.pieces.map(piece => piece.shape).filter(shape => shape.food == food)
+}
+
+test "the seed alone decides each food's pieces, and no two are alike" (seed: u32, shift: Shift) {
+  var stock = Stock(seed)
+  for now, work in shift {
+    match work {
+      :cut(food, layers) => if layers <= stock.open_piece(food).remaining_layers() {
+        stock.cut(food, layers, now)
+      }
+      :finish(food) => stock.replace_piece(food, now)
+    }
+  }
+
+  for food in Food.all {
+    shapes = shapes_of(stock, food)
+    var alone = Stock(seed)
+    for _ in 1..shapes.size { alone.replace_piece(food, 0) }
+    expect shapes == shapes_of(alone, food)
+    expect shapes.all(shape => shapes.count(other => other == shape) == 1)
+  }
 }
