@@ -108,11 +108,12 @@ pub spec fn grams_from(id: Int, slices: [Slice]) -> Int {
 }
 
 pub fn Stock.new(seed: Int) -> Stock {
-  Stock { seed, pieces: Food.all.map(food => generate_piece(seed, Int(food), food)) }
+  Stock { seed, pieces: Food.all.map(food => generate_piece(seed, food, 0)) }
 }
 
-fn generate_piece(seed: Int, id: Int, food: Food) -> Piece {
-  var rng = random.stream(seed, id)
+// Each food's pieces are counted apart, so a seed brings the same ones whichever runs out first.
+fn generate_piece(seed: Int, food: Food, finished: Int) -> Piece {
+  var rng = random.stream(seed, finished * Food.all.size + Int(food))
   Piece.generate(food, edit rng)
 }
 
@@ -177,7 +178,7 @@ pub fn Stock.replace_piece(edit self, food: Food, now: Int) {
   thickness = @pieces[id].remaining_layers()
   heel = take_slice(edit @pieces[id], id, thickness, now)
   @scraps.push(Scrap { slice: heel, reason: :heel })
-  @pieces.push(generate_piece(@seed, @pieces.size, food))
+  @pieces.push(generate_piece(@seed, food, @pieces.count(piece => piece.shape.food == food)))
 }
 
 fn take_slice(edit piece: Piece, piece_id: Int, thickness: Size, now: Int) -> Slice {
