@@ -93,3 +93,14 @@ test "a parcel of mixed thicknesses shows their range, and fails by its thickest
   for tray in [2, 1] { tab.click("Weigh all of tray {tray}") }
   expect tab.texts(css(".unmet")).last() == "Cut 1.5–3 mm 2–3.5 mm"
 }
+
+test "a slice that's put back too late has no time left, and dries out" {
+  tab = open_shop()
+  cut(tab, "ham", 1)
+  tab.click("Weigh 1 from tray 1")
+  wait(30s)
+  tab.click("Put 1 back")
+  expect tab.texts(css(".tray small")) == ["Dry in 0 s"] and sign(tab)[2] == "0 g"
+  wait(200ms)
+  expect sign(tab)[2] == "20 g"
+}
