@@ -166,6 +166,17 @@ pub fn Shop.bin_scale(edit self) {
 
 pub fn Shop.bin_tray(edit self, tray: TrayNumber) { @stock.scrap_tray(tray, :binned) }
 
+// How long it is until the first of a tray's slices dries out.
+pub fn Shop.ticks_until_dry(self, tray: TrayNumber) -> Int {
+  spec slices = @stock.trays[tray]
+  claim result >= 0
+  claim result == 0 or every slice in slices { @now + result - slice.cut_at <= seconds(25) }
+  claim slices.size == 0 or any slice in slices { @now + result - slice.cut_at >= seconds(25) }
+
+  oldest = @stock.trays[tray].map(slice => slice.cut_at).min() else @now
+  oldest + shelf_life - @now
+}
+
 pub fn Shop.can_wrap(self, number: Int) -> Bool {
   @chore is none and not @stock.scale.is_empty() and @line.is_waiting(number)
 }

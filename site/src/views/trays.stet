@@ -4,7 +4,6 @@ import ../art/weighing { Shingles }
 import ../game
 import ../rules/clock { seconds, ticks_per_second }
 import ../rules/piece { weigh }
-import ../rules/shop { shelf_life }
 import ../rules/stock { TrayNumber, tray_count }
 import ../words
 
@@ -16,8 +15,7 @@ pub view Trays() {
 
 view Tray(tray: TrayNumber) {
   live slices = game.shop.stock.trays[tray]
-  live oldest = @slices.map(slice => slice.cut_at).min() else game.shop.now
-  live ticks_left = @oldest + shelf_life - game.shop.now
+  live ticks_left = game.shop.ticks_until_dry(tray)
 
   if @slices.first() is some(slice) {
     <div class="tray">
