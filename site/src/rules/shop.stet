@@ -173,8 +173,9 @@ pub fn Shop.ticks_until_dry(self, tray: TrayNumber) -> Int {
   claim result == 0 or every slice in slices { @now + result - slice.cut_at <= seconds(25) }
   claim slices.size == 0 or any slice in slices { @now + result - slice.cut_at >= seconds(25) }
 
+  // A slice that comes back from the scale can be past its time already.
   oldest = @stock.trays[tray].map(slice => slice.cut_at).min() else @now
-  oldest + shelf_life - @now
+  max(0, oldest + shelf_life - @now)
 }
 
 pub fn Shop.can_wrap(self, number: Int) -> Bool {
