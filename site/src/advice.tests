@@ -1,5 +1,5 @@
 import test_tabs { BrowserTab, css, wait }
-import ./playing { cut, open_shop }
+import ./playing { cut, open_day, open_shop }
 
 with test_tabs
 
@@ -39,4 +39,37 @@ test "the advice says why the slicer has stopped" {
   }
 
   expect says(tab, "The ham is down to its heel.") and not tab.is_disabled("Clamp the ham")
+}
+
+test "the advice points out a slice that's too thick, while the parcel is still light" {
+  tab = open_shop()
+  tab.type("Dial", "10")
+  cut(tab, "bacon", 1)
+  tab.click("Weigh all of tray 1")
+  tab.type("Dial", "4")
+  expect says(tab, "Too thick for No. 1. Put some back")
+}
+
+// On this Tuesday, No. 1 wants four slices of ham that weigh 71–89 g.
+test "the advice doesn't ask for more slices than the ticket allows" {
+  tab = open_day(:tuesday, seed: 4)
+  tab.click("Clamp the ham")
+  expect says(tab, "How many slices of about 19 g")
+  tab.type("Dial", "2")
+  expect says(tab, "Slices of about 9 g won't fit No. 1's ticket. Turn the dial")
+}
+
+test "the advice doesn't ask for the slice that it has just had put back" {
+  tab = open_day(:tuesday, seed: 4)
+  cut(tab, "ham", 6)
+  for _ in 0..4 { tab.click("Weigh 1 from tray 1") }
+  expect says(tab, "Too heavy for No. 1. Put some back")
+  tab.click("Put 1 back")
+  expect says(tab, "More slices of about 24 g won't fit No. 1's ticket. Turn the dial")
+  tab.type("Dial", "2")
+  tab.click("Cut 1")
+  wait(1s)
+  expect says(tab, "Weigh slices from tray 2")
+  tab.click("Weigh 1 from tray 2")
+  expect says(tab, "Wrap it.")
 }
