@@ -1,5 +1,7 @@
 // A sentence about what to do next, so that the game can be learned by playing it.
 import ./rules/line { Customer }
+import ./rules/order { Fault, Order }
+import ./rules/piece { Slice, weigh }
 import ./rules/shop { Shop }
 import ./words
 
@@ -24,20 +26,45 @@ pub fn advice(shop: Shop, serving: Customer?) -> Text {
 // This is none when all that the parcel lacks is more slices.
 fn about_parcel(shop: Shop, customer: Customer) -> Text? {
   (order, parcel) = (customer.person.order, shop.stock.scale)
-  fault = order.fault(parcel) else return "That fits No. {customer.number}'s ticket. Wrap it."
-  is_full = order.tolerance(:count) is some(count) and parcel.size >= count.high
-  match fault {
-    :under(:weight) if is_full => "Too light. Swap a slice for a thicker one."
-    :empty | :under(:weight) | :under(:count) => none
-    else =>
-      "{words.complaint(fault)} for No. {customer.number}. Put some back, or click another ticket."
+  if order.fault(parcel) is none { return "That fits No. {customer.number}'s ticket. Wrap it." }
+  fault = try lasting_fault(order, parcel)
+  if fault == :under(:weight) { return "Too light. Swap a slice for a thicker one." }
+  "{words.complaint(fault)} for No. {customer.number}. Put some back, or click another ticket."
+}
+
+// A fault that more slices can't put right. It needn't be the first that the customer would name.
+fn lasting_fault(order: Order, parcel: [Slice]) -> Fault? {
+  if order.fault(parcel) == :wrong_food { return :wrong_food }
+  has_room = order.tolerance(:count).map(count => parcel.size < count.high) else true
+  faults = order.tolerances.filter_map(tolerance => tolerance.fault(parcel))
+  faults.first_where(fault => not (has_room and fault is :under(:weight) | :under(:count)))
+}
+
+// Whether weighing this tray from the top finishes the parcel, or at least goes toward it.
+fn is_worth_weighing(order: Order, parcel: [Slice], tray: [Slice]) -> Bool {
+  var heap: List<Slice> = copy parcel
+  for slice in reverse tray {
+    heap.push(slice)
+    if order.fault(heap) is none { return true }
   }
+
+  not tray.is_empty() and lasting_fault(order, heap) is none
+}
+
+// Whether some number of slices of this weight would bring the parcel to its weight and its count.
+fn can_finish_with(order: Order, parcel: [Slice], grams: Int) -> Bool {
+  weight = order.tolerance(:weight) else return true
+  fewest = parcel.size + (weight.low - weigh(parcel)).ceil_div(grams)
+  most = parcel.size + (weight.high - weigh(parcel)).floor_div(grams)
+  count = order.tolerance(:count) else return fewest <= most
+  max(fewest, count.low) <= min(most, count.high)
 }
 
 fn about_slicing(shop: Shop, customer: Customer) -> Text {
   (order, who) = (customer.person.order, "No. {customer.number}")
+  parcel = shop.stock.scale
   for index, tray in shop.stock.trays {
-    if tray.any(slice => order.can_use(slice.food, slice.thickness)) {
+    if is_worth_weighing(order, parcel, tray) {
       return "Weigh slices from tray {index + 1} until they fit {who}'s ticket."
     }
   }
@@ -54,8 +81,16 @@ fn about_slicing(shop: Shop, customer: Customer) -> Text {
     return "Set the dial to {words.tolerance(cut)} for {who}."
   }
 
+  next = shop.stock.open_piece(order.food).next_slice_grams(shop.slicer.thickness)
+  if not can_finish_with(order, parcel, next) {
+    return if parcel.is_empty() {
+      "Slices of about {next} g won't fit {who}'s ticket. Turn the dial, or mix two thicknesses."
+    } else {
+      "More slices of about {next} g won't fit {who}'s ticket. Turn the dial, or swap a slice."
+    }
+  }
+
   if order.tolerance(:weight) is some(weight) {
-    next = shop.stock.open_piece(order.food).next_slice_grams(shop.slicer.thickness)
     return "How many slices of about {next} g will bring the scale to {words.tolerance(weight)}? Press that number."
   }
 
