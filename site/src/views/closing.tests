@@ -1,5 +1,8 @@
-import test_tabs { css, wait }
-import ../playing { cut, open_shop, sign, wait_for_closing, wrap }
+import test_tabs { BrowserTab, becomes_true, css, wait }
+import ../playing { cut, open_day, open_shop, sign, wait_for_closing, wrap }
+import ../rules/day { Day }
+import ../rules/filling { cuts_for }
+import ../rules/stock { Stock }
 
 with test_tabs
 
@@ -46,4 +49,44 @@ test "the next day starts afresh, and its clock waits until the shop is opened" 
   tab.click("Open the shop")
   expect tab.texts(css(".clock")) == ["Tuesday till 3:00 pm 9:00 am"]
   expect sign(tab) == ["3", "0", "0 g", "$0.00"] and tab.is_visible("Wrap for No. 1")
+}
+
+// Serves everyone in turn by the keys, with no slice to spare, and returns what was cut for them.
+fn serve_everyone(tab: BrowserTab, day: Day, week: Int) -> Int {
+  seed = week * 6 + Int(day)
+  var stock = Stock(seed), grams = 0
+  for index, arrival in day.arrivals(seed) {
+    (order, food) = (arrival.person.order, arrival.person.order.food)
+    expect becomes_true(1m, () => tab.is_visible("Wrap for No. {index + 1}"))
+    var later = copy stock
+    later.replace_piece(food, 0)
+    cuts = cuts_for(order, stock.open_piece(food), later.open_piece(food))
+    for thickness in cuts else panic("an order can't be filled") {
+      tab.type("Dial", "{thickness}")
+      for key in [food.name.first_bytes(1), "1"] { tab.press(key) }
+      expect becomes_true(7s, () => tab.count(css(".contents")) == 1)
+      tab.press("a")
+      grams += stock.open_piece(food).next_slice_grams(thickness)
+      stock.cut(food, thickness, 0)
+      stock.weigh_all(0)
+      if stock.open_piece(food).is_down_to_heel() { stock.replace_piece(food, 0) }
+    }
+
+    tab.press("f")
+    expect becomes_true(3s, () => tab.count(css("#customer-{index + 1} .paid")) == 1)
+  }
+
+  grams
+}
+
+test "an empty counter promises nobody more once the day's last customer is served" {
+  set_time_limit(120s)
+  tab = open_day(:monday, seed: 2)
+  grams = serve_everyone(tab, :monday, 2)
+  wait(2500ms)
+  expect tab.texts(css(".lull")) == ["Nobody is waiting."]
+  wait_for_closing(tab)
+  expect tab.texts(css(".receipt dt"))[0] == "Sales, {grams.with_commas()} g"
+  expect tab.texts(css(".receipt dl:last-child dd")) == ["11", "0", "0"]
+  expect tab.attribute(css(".stars"), "aria-label") == "3 of 3 stars"
 }
