@@ -52,7 +52,7 @@ test "the next day starts afresh, and its clock waits until the shop is opened" 
 }
 
 // Serves everyone in turn by the keys, with no slice to spare, and returns what was cut for them.
-fn serve_everyone(tab: BrowserTab, day: Day, week: Int) -> Int {
+fn serve_everyone(tab: BrowserTab, day: Day, week: Int, after_sale: fn(Int)) -> Int {
   seed = week * 6 + Int(day)
   var stock = Stock(seed), grams = 0
   for index, arrival in day.arrivals(seed) {
@@ -74,17 +74,25 @@ fn serve_everyone(tab: BrowserTab, day: Day, week: Int) -> Int {
 
     tab.press("f")
     expect becomes_true(3s, () => tab.count(css("#customer-{index + 1} .paid")) == 1)
+    after_sale(index + 1)
   }
 
   grams
 }
 
-test "an empty counter promises nobody more once the day's last customer is served" {
+test "through a perfect day, an empty counter promises more customers only if they're coming" {
   set_time_limit(120s)
   tab = open_day(:monday, seed: 2)
-  grams = serve_everyone(tab, :monday, 2)
-  wait(2500ms)
-  expect tab.texts(css(".lull")) == ["Nobody is waiting."]
+  var lulls = List<Int>()
+  grams = serve_everyone(tab, :monday, 2, served => {
+    wait(2100ms)
+    for text in tab.texts(css(".lull")) {
+      expect text == "Nobody is waiting.{if served < 11 { " It won't last." } else { "" }}"
+      lulls.push(served)
+    }
+  })
+
+  expect lulls.size > 1 and lulls.last() == 11
   wait_for_closing(tab)
   expect tab.texts(css(".receipt dt"))[0] == "Sales, {grams.with_commas()} g"
   expect tab.texts(css(".receipt dl:last-child dd")) == ["11", "0", "0"]
