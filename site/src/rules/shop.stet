@@ -88,6 +88,8 @@ pub fn Shop.new(seed: Int, take arrivals: List<Arrival>) -> Shop {
 
 pub fn Shop.is_door_shut(self) -> Bool { @now >= closing_time }
 
+pub fn Shop.is_anyone_due(self) -> Bool { @line.customers.size < @arrivals.size }
+
 // Those who are inside when the door shuts can still be served.
 pub fn Shop.is_over(self) -> Bool {
   @is_door_shut() and not @line.customers.any(customer => customer.is_waiting())

@@ -25,7 +25,12 @@ pub view Counter() {
         </li>
       }
     </ol>
-    if @figures.is_empty() { <p class="lull">"Nobody is waiting. It won't last."</p> }
+    if @figures.is_empty() {
+      <p class="lull">
+        "Nobody is waiting."
+        if game.shop.is_anyone_due() { " It won't last." }
+      </p>
+    }
   </section>
 }
 
