@@ -126,7 +126,9 @@ pub fn Line.join(edit self, take person: Person) -> Int {
 // Hands over a parcel. Returns why it was refused, or none if it was bought.
 pub fn Line.offer(edit self, number: Int, parcel: [Slice]) -> Fault? {
   require @is_waiting(number)
-  claim (result is none) == (old @customers)[number - 1].person.order.is_met_by(parcel)
+  spec order = (old @customers)[number - 1].person.order
+  claim (result is none) == order.is_met_by(parcel)
+  claim if result is some(fault) { order.is_fair_complaint(fault, parcel) }
   claim if result is none {
     @customers[number - 1].status is :served(bought) and identical(bought[..], parcel)
   } else {

@@ -27,7 +27,7 @@ pub spec fn Order.is_met_by(self, parcel: [Slice]) -> Bool {
 }
 
 // Whether this complaint about the parcel would be true.
-spec fn Order.is_fair_complaint(self, fault: Fault, parcel: [Slice]) -> Bool {
+pub spec fn Order.is_fair_complaint(self, fault: Fault, parcel: [Slice]) -> Bool {
   match fault {
     :empty => parcel.size == 0
     :wrong_food => any slice in parcel { slice.food != @food }

@@ -222,12 +222,31 @@ spec fn Shop.has_offended_just_those_ahead(self, earlier: Shop) -> Bool {
   }
 }
 
+// Any new complaint is from whoever the parcel was wrapped for, and is true of it.
+spec fn Shop.has_logged_only_fair_complaints(self, earlier: Shop) -> Bool {
+  every entry in @log {
+    if entry.happening is :refused(number, fault) and not earlier.log.has(entry) {
+      earlier.chore == :wrapping(number)
+        and earlier.line.customers[number - 1].person.order.is_fair_complaint(
+          fault, earlier.stock.scale,
+        )
+    }
+  }
+}
+
+spec fn Shop.has_logged_no_complaint(self, earlier: Shop) -> Bool {
+  every entry in @log {
+    entry.happening is not :refused(_, _) or earlier.log.has(entry)
+  }
+}
+
 pub fn Shop.tick(edit self) {
   claim if old @is_over() { identical(self, old self) } else { @now == old @now + 1 }
   claim if @is_over() and not old @is_over() { @stock.is_bench_clear() }
   claim @line.carries_on(old @line)
   claim @has_served_just_the_buyer(old self)
   claim @has_offended_just_those_ahead(old self)
+  claim @has_logged_only_fair_complaints(old self)
   claim every i in old @line.customers.size..@line.customers.size {
     @line.customers[i].status is :waiting and @line.customers[i].passed_over_by.is_empty()
   }
@@ -252,6 +271,7 @@ pub fn Shop.tick(edit self) {
 fn Shop.note(edit self, happening: Happening) { @log.push(Entry { at: @now, happening }) }
 
 fn Shop.run_slicer(edit self) {
+  claim @has_logged_no_complaint(old self)
   claim identical(self, Shop { ..old self, stock: @stock, slicer: @slicer, log: @log })
   claim identical(@stock.scale, old @stock.scale)
 
@@ -283,6 +303,7 @@ fn Shop.work_on_chore(edit self) {
   claim @line.customers.size == old @line.customers.size
   claim @has_served_just_the_buyer(old self)
   claim @has_offended_just_those_ahead(old self)
+  claim @has_logged_only_fair_complaints(old self)
   claim every i, was in old @line.customers {
     slights = @line.customers[i].passed_over_by.size - was.passed_over_by.size
     @line.customers[i].patience_left == was.patience_left - slights * seconds(8)
@@ -322,6 +343,7 @@ fn Shop.dry_slices(edit self) {
 }
 
 fn Shop.keep_customers_waiting(edit self) {
+  claim @has_logged_no_complaint(old self)
   claim identical(self, Shop { ..old self, line: @line, log: @log })
   claim @line.carries_on(old @line) and @line.customers.size == old @line.customers.size
   claim every i, was in old @line.customers {
@@ -346,6 +368,7 @@ fn Shop.keep_customers_waiting(edit self) {
 }
 
 fn Shop.let_customers_in(edit self) {
+  claim @has_logged_no_complaint(old self)
   claim identical(self, Shop { ..old self, line: @line, log: @log })
   claim @line.customers.size >= old @line.customers.size
   claim every i, was in old @line.customers { identical(@line.customers[i], was) }
