@@ -222,6 +222,14 @@ spec fn Shop.has_offended_just_those_ahead(self, earlier: Shop) -> Bool {
   }
 }
 
+// A parcel that's wrapped and not bought goes into the scraps, down to the last slice.
+spec fn Shop.has_scrapped_any_refusal(self, earlier: Shop) -> Bool {
+  number = earlier.wrapping_for() else return true
+  @now < earlier.chore_began + 25
+    or earlier.sells_to(number, @now)
+    or every slice in earlier.stock.scale { @stock.has_scrapped(slice, :refused) }
+}
+
 // Any new complaint is from whoever the parcel was wrapped for, and is true of it.
 spec fn Shop.has_logged_only_fair_complaints(self, earlier: Shop) -> Bool {
   every entry in @log {
@@ -246,6 +254,7 @@ pub fn Shop.tick(edit self) {
   claim @line.carries_on(old @line)
   claim @has_served_just_the_buyer(old self)
   claim @has_offended_just_those_ahead(old self)
+  claim @has_scrapped_any_refusal(old self)
   claim @has_logged_only_fair_complaints(old self)
   claim every i in old @line.customers.size..@line.customers.size {
     @line.customers[i].status is :waiting and @line.customers[i].passed_over_by.is_empty()
@@ -303,6 +312,7 @@ fn Shop.work_on_chore(edit self) {
   claim @line.customers.size == old @line.customers.size
   claim @has_served_just_the_buyer(old self)
   claim @has_offended_just_those_ahead(old self)
+  claim @has_scrapped_any_refusal(old self)
   claim @has_logged_only_fair_complaints(old self)
   claim every i, was in old @line.customers {
     slights = @line.customers[i].passed_over_by.size - was.passed_over_by.size
@@ -324,6 +334,7 @@ fn Shop.work_on_chore(edit self) {
 fn Shop.hand_over(edit self, number: Int) {
   proved require @chore is none
   claim @stock.scale.is_empty() and @stock.only_scrapped_as(:refused, old @stock)
+  claim identical(@stock.trays, old @stock.trays)
 
   if @line.offer(number, @stock.scale) is some(fault) {
     @stock.scrap_scale(:refused)

@@ -87,6 +87,10 @@ pub spec fn Stock.only_scrapped_as(self, reason: Waste, earlier: Stock) -> Bool 
   }
 }
 
+pub spec fn Stock.has_scrapped(self, slice: Slice, reason: Waste) -> Bool {
+  any scrap in @scraps { identical(scrap.slice, slice) and scrap.reason == reason }
+}
+
 pub spec fn Stock.is_bench_clear(self) -> Bool {
   @scale.size == 0 and every tray in @trays { tray.size == 0 }
 }
@@ -239,6 +243,7 @@ pub fn Stock.sell_scale(edit self) {
 pub fn Stock.scrap_scale(edit self, reason: Waste) {
   claim @has_same_slices(old self) and @only_scrapped_as(reason, old self)
   claim @scale.is_empty() and identical(@trays, old @trays) and identical(@sold, old @sold)
+  claim every slice in old @scale { @has_scrapped(slice, reason) }
 
   while @scale.pop() is some(slice) { @scraps.push(Scrap { slice, reason }) }
 }
