@@ -15,6 +15,20 @@ pub type Move =
   | bin_scale
   | wrap(number: Int)
 
+// The slicer's controls answer and a wrap begins, unless something is in the way.
+spec fn Move.has_taken_effect(self, shop: Shop, earlier: Shop) -> Bool {
+  is_idle = earlier.slicer.slices_to_cut == 0
+  match self {
+    :clamp(food) if is_idle and earlier.chore is not some(:wrapping(_)) => shop.slicer.food == food
+    :set_dial(thickness) if is_idle => shop.slicer.thickness == thickness
+    :run(count) if earlier.slicer.food is not none => shop.slicer.slices_to_cut == count
+    :wrap(number) if earlier.chore is none and earlier.stock.scale.size > 0 =>
+      not earlier.line.is_waiting(number)
+        or (shop.chore == :wrapping(number) and shop.chore_began == shop.now)
+    else => true
+  }
+}
+
 pub fn Move.make(self, edit shop: Shop) {
   // No move makes, changes or sells a slice, or affects a customer. All of that takes time.
   claim shop.stock.has_same_slices(old shop.stock)
@@ -35,6 +49,11 @@ pub fn Move.make(self, edit shop: Shop) {
       and shop.chore == old shop.chore
       and shop.chore_began == old shop.chore_began
   }
+
+  claim @has_taken_effect(shop, old shop)
+
+  // Food is thrown away only on purpose.
+  claim self is :bin_tray(_) | :bin_scale or identical(shop.stock.scraps, old shop.stock.scraps)
 
   match self {
     :clamp(food) => shop.clamp(food)
