@@ -222,6 +222,21 @@ spec fn Shop.has_offended_just_those_ahead(self, earlier: Shop) -> Bool {
   }
 }
 
+// With a run keyed in, a piece clamped and a tray to fill, the carriage moves, even during a wrap.
+// On every eighth tick a slice falls, as thick as the dial says.
+spec fn Shop.has_run_the_slicer(self, earlier: Shop) -> Bool {
+  was = earlier.slicer
+  food = was.food else return true
+  if was.slices_to_cut == 0 or earlier.chore is some(:wiping | :clamping) { return true }
+  if earlier.stock.tray_for(food, was.thickness) is none { return true }
+  if was.stroke < 7 { return @slicer == Slicer { ..was, stroke: was.stroke + 1 } }
+  any slice: Slice {
+    @stock.copies_of(slice) > earlier.stock.copies_of(slice)
+      and slice.food == food
+      and slice.thickness == was.thickness
+  }
+}
+
 // A parcel that's wrapped and not bought goes into the scraps, down to the last slice.
 spec fn Shop.has_scrapped_any_refusal(self, earlier: Shop) -> Bool {
   number = earlier.wrapping_for() else return true
@@ -251,6 +266,7 @@ spec fn Shop.has_logged_no_complaint(self, earlier: Shop) -> Bool {
 pub fn Shop.tick(edit self) {
   claim if old @is_over() { identical(self, old self) } else { @now == old @now + 1 }
   claim if @is_over() and not old @is_over() { @stock.is_bench_clear() }
+  claim @is_over() or @has_run_the_slicer(old self)
   claim @line.carries_on(old @line)
   claim @has_served_just_the_buyer(old self)
   claim @has_offended_just_those_ahead(old self)
@@ -258,6 +274,13 @@ pub fn Shop.tick(edit self) {
   claim @has_logged_only_fair_complaints(old self)
   claim every i in old @line.customers.size..@line.customers.size {
     @line.customers[i].status is :waiting and @line.customers[i].passed_over_by.is_empty()
+  }
+
+  // A wipe leads on to clamping after four seconds, and that's done after one more.
+  claim old @is_over() or match old @chore {
+    some(:wiping) if @now >= old @chore_began + seconds(4) => @chore == :clamping
+    some(:clamping) if @now >= old @chore_began + seconds(1) => @chore is none
+    else => true
   }
 
   // Waiting costs one tick of patience, and being passed over costs eight seconds more.
@@ -280,6 +303,7 @@ pub fn Shop.tick(edit self) {
 fn Shop.note(edit self, happening: Happening) { @log.push(Entry { at: @now, happening }) }
 
 fn Shop.run_slicer(edit self) {
+  claim @has_run_the_slicer(old self)
   claim @has_logged_no_complaint(old self)
   claim identical(self, Shop { ..old self, stock: @stock, slicer: @slicer, log: @log })
   claim identical(@stock.scale, old @stock.scale)
@@ -308,6 +332,8 @@ fn Shop.work_on_chore(edit self) {
   spec is_wiped = old @chore == :wiping and old @now >= old @chore_began + seconds(4)
   claim if is_wiped { @slicer.residue is none } else { @slicer.residue == old @slicer.residue }
 
+  claim @slicer == Slicer { ..old @slicer, residue: @slicer.residue }
+  claim @stock.has_same_slices(old @stock)
   claim @now == old @now and @line.carries_on(old @line)
   claim @line.customers.size == old @line.customers.size
   claim @has_served_just_the_buyer(old self)
@@ -346,6 +372,7 @@ fn Shop.hand_over(edit self, number: Int) {
 }
 
 fn Shop.dry_slices(edit self) {
+  claim @stock.has_same_slices(old @stock)
   claim identical(self, Shop { ..old self, stock: @stock, log: @log })
 
   scraps_before = @stock.scraps.size

@@ -10,6 +10,7 @@ pub const ticks_per_stroke = 8
 
 pub type Thickness = Int where thinnest <= it <= thickest
 pub type Run = Int where 0 <= it <= longest_run
+pub type Stroke = Int where 0 <= it < ticks_per_stroke
 
 // `residue` is the food that's smeared on the blade.
 pub data Slicer {
@@ -17,7 +18,7 @@ pub data Slicer {
   residue: Food? = none,
   thickness: Thickness = 4,
   slices_to_cut: Run = 0,
-  stroke: Int = 0,
+  stroke: Stroke = 0,
 }
 
 pub fn Slicer.needs_wipe_for(self, food: Food) -> Bool { @residue is some(other) and other != food }
@@ -28,6 +29,7 @@ pub fn Slicer.move_carriage(edit self) -> Bool {
 
   // Each slice smears the blade with its food.
   claim @residue == if result { @food } else { old @residue }
+  claim result == (old @stroke == 7) and @stroke == (old @stroke + 1) % 8
   claim @slices_to_cut == old @slices_to_cut - Int(result)
   claim @food == old @food and @thickness == old @thickness
 

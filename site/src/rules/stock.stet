@@ -139,6 +139,10 @@ pub fn Stock.open_piece(self, food: Food) -> read Piece { @pieces[@open_id(food)
 
 // This is none when every tray has something else on it.
 pub fn Stock.tray_for(self, food: Food, thickness: Int) -> TrayNumber? {
+  claim (result is none) == every tray in @trays {
+    any slice in tray { slice.food != food or slice.thickness != thickness }
+  }
+
   alike = @trays.find_where(tray => tray.any(s => s.food == food and s.thickness == thickness))
   TrayNumber.of(alike else try @trays.find_where(tray => tray.is_empty()))
 }
