@@ -7,7 +7,7 @@ import ./line { Line }
 import ./order { Fault }
 import ./piece { Slice }
 import ./slicer { Run, Slicer, Thickness, thickest }
-import ./stock { Stock, TrayNumber, tray_count }
+import ./stock { Stock, TrayNumber, fresh, tray_count }
 
 // How long a slice lasts on a tray.
 pub const shelf_life = seconds(25)
@@ -276,6 +276,11 @@ pub fn Shop.tick(edit self) {
     @line.customers[i].status is :waiting and @line.customers[i].passed_over_by.is_empty()
   }
 
+  // No slice is left on a tray past its time.
+  claim old @is_over() or every tray in @stock.trays {
+    every slice in tray { @now - slice.cut_at < seconds(25) }
+  }
+
   // A wipe leads on to clamping after four seconds, and that's done after one more.
   claim old @is_over() or match old @chore {
     some(:wiping) if @now >= old @chore_began + seconds(4) => @chore == :clamping
@@ -372,6 +377,11 @@ fn Shop.hand_over(edit self, number: Int) {
 }
 
 fn Shop.dry_slices(edit self) {
+  // The trays lose just the slices that were cut 25 seconds ago or more.
+  claim every i, slices in @stock.trays {
+    identical(slices[..], fresh((old @stock.trays)[i], @now - seconds(25)))
+  }
+
   claim @stock.has_same_slices(old @stock)
   claim identical(self, Shop { ..old self, stock: @stock, log: @log })
 

@@ -263,7 +263,7 @@ pub fn Stock.scrap_tray(edit self, tray: TrayNumber, reason: Waste) {
   while @trays[tray].pop() is some(slice) { @scraps.push(Scrap { slice, reason }) }
 }
 
-spec fn fresh(slices: [Slice], cut_by: Int) -> [Slice] {
+pub spec fn fresh(slices: [Slice], cut_by: Int) -> [Slice] {
   slices.filter(slice => slice.cut_at > cut_by)
 }
 
