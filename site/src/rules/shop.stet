@@ -237,6 +237,20 @@ spec fn Shop.has_run_the_slicer(self, earlier: Shop) -> Bool {
   }
 }
 
+// Your hands keep at a chore until it's done, with the scale left alone. A wipe leads on to
+// clamping.
+spec fn Shop.has_kept_at_the_chore(self, earlier: Shop) -> Bool {
+  spent = @now - earlier.chore_began
+  match earlier.chore {
+    some(:wiping) if spent >= seconds(4) => @chore == :clamping
+    some(:clamping) if spent >= seconds(1) => @chore is none
+    some(:wrapping(_)) if spent >= 25 => @chore is none
+    else => @chore == earlier.chore
+      and @chore_began == earlier.chore_began
+      and identical(@stock.scale, earlier.stock.scale)
+  }
+}
+
 // A parcel that's wrapped and not bought goes into the scraps, down to the last slice.
 spec fn Shop.has_scrapped_any_refusal(self, earlier: Shop) -> Bool {
   number = earlier.wrapping_for() else return true
@@ -267,6 +281,7 @@ pub fn Shop.tick(edit self) {
   claim if old @is_over() { identical(self, old self) } else { @now == old @now + 1 }
   claim if @is_over() and not old @is_over() { @stock.is_bench_clear() }
   claim @is_over() or @has_run_the_slicer(old self)
+  claim @is_over() or @has_kept_at_the_chore(old self)
   claim @line.carries_on(old @line)
   claim @has_served_just_the_buyer(old self)
   claim @has_offended_just_those_ahead(old self)
@@ -279,13 +294,6 @@ pub fn Shop.tick(edit self) {
   // No slice is left on a tray past its time.
   claim old @is_over() or every tray in @stock.trays {
     every slice in tray { @now - slice.cut_at < seconds(25) }
-  }
-
-  // A wipe leads on to clamping after four seconds, and that's done after one more.
-  claim old @is_over() or match old @chore {
-    some(:wiping) if @now >= old @chore_began + seconds(4) => @chore == :clamping
-    some(:clamping) if @now >= old @chore_began + seconds(1) => @chore is none
-    else => true
   }
 
   // Waiting costs one tick of patience, and being passed over costs eight seconds more.
@@ -337,6 +345,7 @@ fn Shop.work_on_chore(edit self) {
   spec is_wiped = old @chore == :wiping and old @now >= old @chore_began + seconds(4)
   claim if is_wiped { @slicer.residue is none } else { @slicer.residue == old @slicer.residue }
 
+  claim @has_kept_at_the_chore(old self)
   claim @slicer == Slicer { ..old @slicer, residue: @slicer.residue }
   claim @stock.has_same_slices(old @stock)
   claim @now == old @now and @line.carries_on(old @line)
