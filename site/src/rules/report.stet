@@ -21,6 +21,10 @@ pub fn Totals.new(shop: Shop) -> Totals {
   claim 0 <= 100 * result.tips <= 40 * result.sales
   claim if result.served == 0 { result.sales == 0 }
   claim result.scrap_cost >= 0
+  claim if shop.stock.is_bench_clear() {
+    result.grams_sold + result.grams_scrapped == shop.stock.grams_cut()
+  }
+
   claim if shop.is_over() { result.served + result.walkouts == shop.line.customers.size }
 
   customers = shop.line.customers

@@ -35,6 +35,12 @@ pub type Stock {
   claim every id in 0..@pieces.size {
     @pieces[id].starting_grams == @pieces[id].remaining_grams + @grams_cut_from(id)
   }
+  // The same goes for all the pieces together.
+  claim @grams_cut()
+    == @trays.sum(tray => tray.sum(slice => slice.grams))
+      + @scale.sum(slice => slice.grams)
+      + @sold.sum(slice => slice.grams)
+      + @scraps.sum(scrap => scrap.slice.grams)
   // No food comes from a piece that the shop never had.
   claim every id: Int { 0 <= id < @pieces.size or @grams_cut_from(id) == 0 }
   // Every slice is of the food that it was cut from.
@@ -98,6 +104,10 @@ pub spec fn Stock.is_bench_clear(self) -> Bool {
 // Nothing has been sold or scrapped, or brought back from either heap.
 spec fn Stock.is_settled_as(self, earlier: Stock) -> Bool {
   identical(@sold, earlier.sold) and identical(@scraps, earlier.scraps)
+}
+
+pub spec fn Stock.grams_cut(self) -> Int {
+  @pieces.sum(piece => piece.starting_grams - piece.remaining_grams)
 }
 
 spec fn Stock.grams_cut_from(self, id: Int) -> Int {
