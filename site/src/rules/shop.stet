@@ -329,10 +329,12 @@ fn Shop.stroke(edit self, food: Food) {
   // The blade never moves through one food with another still on it.
   proved require @slicer.food == food and (@slicer.residue is none or @slicer.residue == food)
   proved require not @is_changing_food()
+  claim @has_run_the_slicer(old self)
 
   if not @slicer.move_carriage() { return }
   @note(:sliced)
   @stock.cut(food, @slicer.thickness, @now)
+  prove @has_run_the_slicer(old self)
   if @stock.open_piece(food).is_down_to_heel() {
     @stock.replace_piece(food, @now)
     @slicer = Slicer { residue: food, thickness: @slicer.thickness }
