@@ -19,7 +19,22 @@ been tried in Chromium.
 4. To serve someone out of turn, click their ticket first.
 
 Pause lists the keys. The browser remembers your best takings for each day. Add `?seed=7` to the
-address to get the same customers and pieces as a friend.
+address to get the same customers and pieces as a friend. A seed is a whole number from 0 to
+4,294,967,295, and anything else brings a random day.
+
+## Questions for the owner
+
+- **Must every slice weigh something different?** The brief says so, and also asks for whole grams.
+  A slice ties with the one before it 48% of the time at 1 mm, 43% at 2 mm, 16% at 4 mm and 4% at
+  6 mm. For a hundred 1 mm slices all to differ, a piece would have to weigh over 5 kg. The other
+  way is to weigh in fractions of a gram.
+- **Should slices dry out on the scale?** They keep there all day and can still be sold, but one
+  that's put back on a tray after its 25 seconds becomes scrap at once. They could age there as they
+  do on a tray, or their time there could go uncounted.
+- **Should clamping a piece dirty the blade?** Only a fallen slice does, so you can change foods with
+  no wipe if you've cut nothing on a clean blade. That gains no slice, and forgives a wrong click.
+- **Should a reload keep the day?** It loses the day that's being played, with no warning. Only the
+  best takings and the sound switch are saved.
 
 ## The rules
 
@@ -30,6 +45,7 @@ The first three are the brief's. Each proof covers the calls that return, so non
 - **Every gram is accounted for** (`rules/stock.stet`, `rules/report.stet`). A piece's slices on the
   trays, on the scale and sold, its scraps and what remains of it always add up to its starting
   weight in whole grams. Closing clears the bench, and then each row of the closing table adds up.
+  The receipt's sales and scraps together weigh all that was cut.
 - **The order decides** (`rules/order.stet`, `rules/shop.stet`). When a wrap ends, the parcel is
   bought exactly when it isn't empty, is all the right food, and is within each of the order's
   tolerances, ends included. The reason for a refusal is always true. That a ticket prints those
@@ -37,13 +53,18 @@ The first three are the brief's. Each proof covers the calls that return, so non
 - **Only those passed over take offense** (`rules/line.stet`, `rules/shop.stet`). A sale offends
   everyone who's still waiting with an earlier number, and nobody else. A refusal, a long wait or an
   arrival neither adds a grudge nor clears one. What the offended say is only tested.
-- **A buyer gets what was weighed** (`rules/shop.stet`, `rules/move.stet`). No move changes a parcel
+- **A buyer gets what was weighed** (`rules/shop.stet`, `rules/move.stet`). Nothing changes a parcel
   during its wrap, the buyer gets the slices that were on the scale, and the slices that count as
-  sold are exactly those in customers' parcels. A refused parcel becomes scraps.
+  sold are exactly those in customers' parcels. All of a refused parcel becomes scraps.
+- **The slicer runs while you wrap** (`rules/move.stet`, `rules/shop.stet`). An idle slicer takes any
+  setting of the dial, and any piece unless you're wrapping. Given a clamped piece, a run and a tray,
+  it cuts a slice every 0.8 seconds, as thick as the dial says. With free hands and something on the
+  scale, you can wrap for anyone who's waiting, which takes 2.5 seconds. That a run has just as many
+  slices as you keyed in is only tested.
 - **A slice stays what it was** (`rules/stock.stet`). It has the food, thickness and weight that came
   off its piece, and lands unchanged wherever it's moved. A tray holds one food at one thickness.
-  That the weights follow the piece's shape, that the dial sets the thickness, and when slices dry
-  out are only tested.
+  Drying takes just the slices on the trays that are 25 seconds old or more, and no move but a bin
+  scraps anything. That the weights follow the piece's shape is only tested.
 - **Patience runs down evenly** (`rules/line.stet`, `rules/shop.stet`). A tick of waiting costs one
   tick of it, and being passed over costs eight seconds. Someone walks out exactly when they have
   none left and their parcel isn't being wrapped. Nothing changes for anyone who has left.
@@ -64,9 +85,13 @@ many different weights as there are slices, and any four 6 mm slices in a row mu
 
 ### What's only tested
 
-- **That the shop gets anything done.** The proofs would allow a slicer that never started, or a wrap
-  that never began. A simulated clerk plays whole days, and serves more of Saturday's crowd by
-  combining orders. Other days are played at random, and their receipts checked.
+- **That a day can be played through.** The proofs would allow customers who never came in, or a
+  move that didn't put a slice on the scale. A simulated clerk plays whole days, and serves more of
+  Saturday's crowd by combining orders. Other days are played at random, and their receipts checked.
+  One Monday is played on the page, for three stars.
+- **That a seed brings the same customers and pieces,** whichever food runs out first.
+- **That the advice is sound.** On generated benches, what it says to cut, weigh or wrap can end in a
+  sale. It takes the coming slices to weigh what the next one does.
 - **That orders can be filled.** All 237 orders of the week are filled from every half millimeter of
   132 pieces, going on to the piece that really comes next, with no slice to spare. Each is also
   served on the slicer at six places along a piece, within the shortest patience. These tests know
@@ -84,11 +109,9 @@ No test listens to the sounds or watches the animations.
 - Scraps are refused parcels, the heel of each finished piece, slices left on a tray 25 seconds
   after they were cut, whatever you throw away, and whatever is on the bench at closing.
 - A tray holds one food at one thickness, and the slicer waits if it has no tray to fill.
-- The blade is smeared when a slice falls, so a run that's stopped before its first slice adds no
-  wipe.
+- When a piece runs out, the rest of the run is dropped. The next piece needs clamping, but no wipe.
 - Nobody walks out while their parcel is being wrapped.
 - The door shuts at three, and the day ends when the last customer has gone.
-- Weights are whole grams, so two neighboring slices can weigh the same, especially thin ones.
 
 ## The code
 
