@@ -22,20 +22,6 @@ Pause lists the keys. The browser remembers your best takings for each day. Add 
 address to get the same customers and pieces as a friend. A seed is a whole number from 0 to
 4,294,967,295, and anything else brings a random day.
 
-## Questions for the owner
-
-- **Must every slice weigh something different?** The brief says so, and also asks for whole grams.
-  A slice ties with the one before it 48% of the time at 1 mm, 43% at 2 mm, 16% at 4 mm and 4% at
-  6 mm. For a hundred 1 mm slices all to differ, a piece would have to weigh over 5 kg. The other
-  way is to weigh in fractions of a gram.
-- **Should slices dry out on the scale?** They keep there all day and can still be sold, but one
-  that's put back on a tray after its 25 seconds becomes scrap at once. They could age there as they
-  do on a tray, or their time there could go uncounted.
-- **Should clamping a piece dirty the blade?** Only a fallen slice does, so you can change foods with
-  no wipe if you've cut nothing on a clean blade. That gains no slice, and forgives a wrong click.
-- **Should a reload keep the day?** It loses the day that's being played, with no warning. Only the
-  best takings and the sound switch are saved.
-
 ## The rules
 
 ### What's proved
@@ -101,17 +87,42 @@ many different weights as there are slices, and any four 6 mm slices in a row mu
 
 No test listens to the sounds or watches the animations.
 
+### Two foods on one ticket
+
+- Nobody asks for two on Monday. Three customers do on Tuesday, four on Wednesday and five on each
+  later day, chosen by the seed. The second item is another food, drawn like any order of that day,
+  and comes with 20 seconds more patience.
+- Each item is its own parcel, wrapped in either order, and judged against the unfilled item of its
+  food. A refusal scraps only that parcel. The complaint is "Wrong food" if any slice's food isn't on
+  the ticket, else "Mixed foods" if it has both, else "Already bagged" if that food is in the bag.
+- The first parcel that's accepted waits in the customer's bag. It never dries, and can't be taken
+  back, binned or given to anyone else. Nothing is paid, nobody is passed over, and patience runs on.
+- The second completes the sale. Each parcel is priced by its own food to the nearest cent, and the
+  tip is worked out on their sum. That serves one customer, and passes over each earlier number
+  that's still waiting once, bag or no bag.
+- Someone who walks out pays nothing, and their bag becomes scraps at once, as "Left behind".
+- The checklist, Wrap's warning, the "suits" list and the advice go by unfilled items. Of two, the
+  checklist and the advice take the one whose food is on the scale, else the one that's clamped, else
+  the first. If both foods are on the scale, they take the one that was put there first.
+- At 1366 × 768 and 390 × 800, the tickets are readable and every control shows without scrolling
+  down. The line scrolls sideways, and never hides the prices.
+
 ### Where the brief was silent
 
 - Being passed over costs eight seconds of patience each time, and the whole tip.
 - Customers pay by weight, and tip up to 40% by the patience that they have left. Scraps cost half
   their price. Takings are sales and tips, less scraps.
 - Scraps are refused parcels, the heel of each finished piece, slices left on a tray 25 seconds
-  after they were cut, whatever you throw away, and whatever is on the bench at closing.
+  after they were cut, whatever you throw away, bags that are left behind, and whatever is on the
+  bench at closing.
+- Neighboring slices may tie, since they're weighed in whole grams.
+- Slices keep on the scale, but one that's put back after its 25 seconds is scrapped at once.
+- Only a fallen slice dirties the blade, so clamping the wrong food on a clean one costs no wipe.
 - A tray holds one food at one thickness, and the slicer waits if it has no tray to fill.
 - When a piece runs out, the rest of the run is dropped. The next piece needs clamping, but no wipe.
 - Nobody walks out while their parcel is being wrapped.
 - The door shuts at three, and the day ends when the last customer has gone.
+- A reload loses the day in play. Only the best takings and the sound switch are saved.
 
 ## The code
 
