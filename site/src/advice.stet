@@ -26,7 +26,16 @@ pub fn advice(shop: Shop, serving: Customer?) -> Text {
 // This is none when all that the parcel lacks is more slices.
 fn about_parcel(shop: Shop, customer: Customer) -> Text? {
   (order, parcel) = (customer.person.order, shop.stock.scale)
-  if order.fault(parcel) is none { return "That fits No. {customer.number}'s ticket. Wrap it." }
+  if order.fault(parcel) is none {
+    next = if shop.can_wrap(customer.number) {
+      "Wrap it."
+    } else {
+      "Wait until your hands are free."
+    }
+
+    return "That fits No. {customer.number}'s ticket. {next}"
+  }
+
   fault = try lasting_fault(order, parcel)
   if fault == :under(:weight) { return "Too light. Swap a slice for a thicker one." }
   "{words.complaint(fault)} for No. {customer.number}. Put some back, or click another ticket."

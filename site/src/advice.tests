@@ -73,3 +73,18 @@ test "the advice doesn't ask for the slice that it has just had put back" {
   tab.click("Weigh 1 from tray 2")
   expect says(tab, "Wrap it.")
 }
+
+test "the advice doesn't say to wrap until a wipe and a clamp are over" {
+  tab = open_shop()
+  cut(tab, "bacon", 8)
+  tab.click("Weigh all of tray 1")
+  tab.click("Clamp the ham")
+  for (activity, time) in [("Wiping the blade…", 4500ms), ("Clamping the ham…", 1s)] {
+    expect tab.is_visible(activity) and tab.is_disabled(css(".wrap"))
+    expect tab.texts(css(".advice"))
+      == ["That fits No. 1's ticket. Wait until your hands are free."]
+    wait(time)
+  }
+
+  expect says(tab, "Wrap it.") and tab.is_enabled(css(".wrap"))
+}
