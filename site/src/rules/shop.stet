@@ -382,7 +382,7 @@ fn Shop.hand_over(edit self, number: Int) {
     @stock.scrap_scale(:refused)
     @note(:refused(number, fault))
   } else {
-    @stock.sell_scale()
+    @stock.sell(number)
     @note(:bought(number))
   }
 }

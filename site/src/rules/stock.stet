@@ -12,17 +12,20 @@ pub table Waste | label: Str {
   dried         | "Dried out"
   refused       | "Refused"
   binned        | "Thrown away"
+  left_behind   | "Left behind"
   unsold        | "Left at closing"
 }
 
 pub data Scrap { slice: Slice, reason: Waste }
 
 // A piece's id is its position in `pieces`. The last slice of a tray or the scale is the top one.
+// A bag is found by its customer's number.
 pub type Stock {
   seed: Int,
   pub readonly pieces: List<Piece>,
   pub readonly trays: List<List<Slice>> = [[], [], []],
   pub readonly scale: List<Slice> = [],
+  pub readonly bags: Map<Int, List<Slice>> = Map(),
   pub readonly sold: List<Slice> = [],
   pub readonly scraps: List<Scrap> = [],
 }
@@ -39,6 +42,7 @@ pub type Stock {
   claim @grams_cut()
     == @trays.sum(tray => tray.sum(slice => slice.grams))
       + @scale.sum(slice => slice.grams)
+      + @bags.values().sum(bag => bag.sum(slice => slice.grams))
       + @sold.sum(slice => slice.grams)
       + @scraps.sum(scrap => scrap.slice.grams)
   // No food comes from a piece that the shop never had.
@@ -66,6 +70,7 @@ pub type Stock {
 pub spec fn Stock.copies_of(self, slice: Slice) -> Int {
   @trays.sum(tray => tray.count_of(slice))
     + @scale.count_of(slice)
+    + @bags.values().sum(bag => bag.count_of(slice))
     + @sold.count_of(slice)
     + @scraps.count(scrap => identical(scrap.slice, slice))
 }
@@ -97,13 +102,19 @@ pub spec fn Stock.has_scrapped(self, slice: Slice, reason: Waste) -> Bool {
   any scrap in @scraps { identical(scrap.slice, slice) and scrap.reason == reason }
 }
 
-pub spec fn Stock.is_bench_clear(self) -> Bool {
-  @scale.size == 0 and every tray in @trays { tray.size == 0 }
+pub spec fn Stock.bag(self, number: Int) -> [Slice] {
+  if @bags.get(number) is some(bag) { bag[..] } else { [] }
 }
 
-// Nothing has been sold or scrapped, or brought back from either heap.
+pub spec fn Stock.is_bench_clear(self) -> Bool {
+  @scale.size == 0 and @bags.size == 0 and every tray in @trays { tray.size == 0 }
+}
+
+// Nothing has been bagged, sold or scrapped, or brought back from there.
 spec fn Stock.is_settled_as(self, earlier: Stock) -> Bool {
-  identical(@sold, earlier.sold) and identical(@scraps, earlier.scraps)
+  identical(@bags, earlier.bags)
+    and identical(@sold, earlier.sold)
+    and identical(@scraps, earlier.scraps)
 }
 
 pub spec fn Stock.grams_cut(self) -> Int {
@@ -113,6 +124,7 @@ pub spec fn Stock.grams_cut(self) -> Int {
 spec fn Stock.grams_cut_from(self, id: Int) -> Int {
   @trays.sum(tray => grams_from(id, tray))
     + grams_from(id, @scale)
+    + @bags.values().sum(bag => grams_from(id, bag))
     + grams_from(id, @sold)
     + @scraps.sum(scrap => if scrap.slice.piece_id == id { scrap.slice.grams } else { 0 })
 }
@@ -190,6 +202,7 @@ pub fn Stock.replace_piece(edit self, food: Food, now: Int) {
   claim @pieces[old @open_id(food)].remaining_grams == 0
   claim identical(@trays, old @trays)
     and identical(@scale, old @scale)
+    and identical(@bags, old @bags)
     and identical(@sold, old @sold)
 
   id = @open_id(food)
@@ -246,17 +259,47 @@ pub fn Stock.put_back(edit self) {
   if @scale.pop() is some(slice) { @trays[tray].push(slice) }
 }
 
-pub fn Stock.sell_scale(edit self) {
+spec fn Stock.has_same_bags_but(self, number: Int, earlier: Stock) -> Bool {
+  every other: Int {
+    other == number or identical(@bags.get(other), earlier.bags.get(other))
+  }
+}
+
+pub fn Stock.bag_scale(edit self, number: Int) {
+  // A bag holds one parcel.
+  proved require not @bags.has(number)
+  claim @has_same_slices(old self) and @has_same_bags_but(number, old self)
+  claim identical(@bag(number), (old @scale)[..]) and @scale.is_empty()
+  claim identical(self, Stock { ..old self, scale: @scale, bags: @bags })
+
+  @bags[number] = replace(edit @scale, [])
+}
+
+// Sells what's on the scale, along with this customer's bag if they have one.
+pub fn Stock.sell(edit self, number: Int) {
   claim @has_same_slices(old self)
-  claim identical(@sold[..], old @sold + old @scale) and @scale.is_empty()
+  claim identical(@sold[..], old @sold + old @bag(number) + old @scale) and @scale.is_empty()
+  claim not @bags.has(number) and @has_same_bags_but(number, old self)
   claim identical(@trays, old @trays) and identical(@scraps, old @scraps)
 
+  if @bags.swap_remove(number) is some(bag) { @sold.append(bag) }
   @sold.append(replace(edit @scale, []))
+}
+
+pub fn Stock.scrap_bag(edit self, number: Int) {
+  claim @has_same_slices(old self) and @only_scrapped_as(:left_behind, old self)
+  claim not @bags.has(number) and @has_same_bags_but(number, old self)
+  claim every slice in old @bag(number) { @has_scrapped(slice, :left_behind) }
+  claim identical(self, Stock { ..old self, bags: @bags, scraps: @scraps })
+
+  bag = @bags.swap_remove(number) else return
+  for slice in bag { @scraps.push(Scrap { slice, reason: :left_behind }) }
 }
 
 pub fn Stock.scrap_scale(edit self, reason: Waste) {
   claim @has_same_slices(old self) and @only_scrapped_as(reason, old self)
   claim @scale.is_empty() and identical(@trays, old @trays) and identical(@sold, old @sold)
+  claim identical(@bags, old @bags)
   claim every slice in old @scale { @has_scrapped(slice, reason) }
 
   while @scale.pop() is some(slice) { @scraps.push(Scrap { slice, reason }) }
@@ -268,7 +311,9 @@ pub fn Stock.scrap_tray(edit self, tray: TrayNumber, reason: Waste) {
     if i == tray { slices.is_empty() } else { identical(slices, (old @trays)[i]) }
   }
 
-  claim identical(@scale, old @scale) and identical(@sold, old @sold)
+  claim identical(@scale, old @scale)
+    and identical(@bags, old @bags)
+    and identical(@sold, old @sold)
 
   while @trays[tray].pop() is some(slice) { @scraps.push(Scrap { slice, reason }) }
 }
@@ -282,7 +327,9 @@ pub fn Stock.scrap_dried(edit self, cut_by: Int) {
   claim @has_same_slices(old self) and @only_scrapped_as(:dried, old self)
   claim every i, slices in @trays { identical(slices[..], fresh((old @trays)[i], cut_by)) }
 
-  claim identical(@scale, old @scale) and identical(@sold, old @sold)
+  claim identical(@scale, old @scale)
+    and identical(@bags, old @bags)
+    and identical(@sold, old @sold)
 
   for tray in 0..tray_count {
     invariant every i, slices in @trays {

@@ -44,6 +44,24 @@ test "a replaced piece is all in its slices and its heel" {
   expect weigh(stock.trays[0]) + stock.scraps[0].slice.grams == stock.pieces[1].starting_grams
 }
 
+test "each bag is sold or scrapped by itself, and none dries out" {
+  var stock = Stock(1)
+  for (number, food) in [(7, Food.ham), (2, Food.bacon), (4, Food.cheese)] {
+    stock.cut(food, 4, 0)
+    stock.weigh_all(0)
+    stock.bag_scale(number)
+  }
+
+  stock.scrap_dried(1000)
+  expect stock.scale.is_empty() and stock.scraps.is_empty()
+  stock.cut(:cheese, 4, 0)
+  stock.weigh_all(0)
+  stock.scrap_bag(2)
+  stock.sell(7)
+  expect stock.scraps.map(scrap => (scrap.slice.food, scrap.reason)) == [(:bacon, :left_behind)]
+  expect stock.sold.map(slice => slice.food) == [:ham, :cheese] and stock.bags.keys() == [4]
+}
+
 type Work = cut(Food, layers: u8) | finish(Food)
 type Shift = List<Work> where it.size <= 20
 
