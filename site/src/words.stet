@@ -44,6 +44,8 @@ pub fn tolerance(limit: Tolerance) -> Text { span(limit.measure, limit.low, limi
 pub table complaint(fault: Fault) -> Str {
   :empty             => "Nothing there"
   :wrong_food        => "Wrong food"
+  :mixed_foods       => "Mixed foods"
+  :already_bagged    => "Already bagged"
   :under(:weight)    => "Too light"
   :over(:weight)     => "Too heavy"
   :under(:count)     => "Too few slices"

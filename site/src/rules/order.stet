@@ -1,4 +1,4 @@
-// What a customer asks for. A ticket prints these tolerances, and nothing else decides a sale.
+// One item of a ticket. The ticket prints these tolerances, and nothing else decides what fits.
 import ./food { Food }
 import ./piece { Slice, weigh }
 
@@ -9,9 +9,9 @@ pub type Measure = weight | count | thickness
 pub data Tolerance { key measure: Measure, low: Int, high: Int }
 
 // The first tolerance is the one that the customer asked by.
-pub data Order { food: Food, tolerances: List<Tolerance> }
+pub data Order { key food: Food, tolerances: List<Tolerance> }
 
-pub type Fault = empty | wrong_food | under(Measure) | over(Measure)
+pub type Fault = empty | wrong_food | mixed_foods | already_bagged | under(Measure) | over(Measure)
 
 // The rule in the customer's terms, which `Order.fault` is proved to follow.
 pub spec fn Order.is_met_by(self, parcel: [Slice]) -> Bool {
@@ -31,6 +31,7 @@ pub spec fn Order.is_fair_complaint(self, fault: Fault, parcel: [Slice]) -> Bool
   match fault {
     :empty => parcel.size == 0
     :wrong_food => any slice in parcel { slice.food != @food }
+    :mixed_foods | :already_bagged => false  // These are about a whole ticket.
     :under(measure) => any limit in @tolerances {
       limit.measure == measure and match measure {
         :weight => parcel.sum(slice => slice.grams) < limit.low
@@ -48,7 +49,7 @@ pub spec fn Order.is_fair_complaint(self, fault: Fault, parcel: [Slice]) -> Bool
   }
 }
 
-// The first reason to refuse this parcel, or none if the customer will buy it.
+// The first reason to refuse this parcel, or none if it fits.
 pub fn Order.fault(self, parcel: [Slice]) -> Fault? {
   claim (result is none) == @is_met_by(parcel)
   claim if result is some(fault) { @is_fair_complaint(fault, parcel) }
