@@ -25,7 +25,7 @@ pub fn advice(shop: Shop, serving: Customer?) -> Text {
 
 // This is none when all that the parcel lacks is more slices.
 fn about_parcel(shop: Shop, customer: Customer) -> Text? {
-  (order, parcel) = (customer.person.order, shop.stock.scale)
+  (order, parcel) = (customer.person.ticket.items[0], shop.stock.scale)
   if order.fault(parcel) is none {
     next = if shop.can_wrap(customer.number) {
       "Wrap it."
@@ -70,7 +70,7 @@ fn can_finish_with(order: Order, parcel: [Slice], grams: Int) -> Bool {
 }
 
 fn about_slicing(shop: Shop, customer: Customer) -> Text {
-  (order, who) = (customer.person.order, "No. {customer.number}")
+  (order, who) = (customer.person.ticket.items[0], "No. {customer.number}")
   parcel = shop.stock.scale
   for index, tray in shop.stock.trays {
     if is_worth_weighing(order, parcel, tray) {

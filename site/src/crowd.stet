@@ -49,7 +49,7 @@ pub fn mood(customer: Customer) -> Mood {
 fn remark(customer: Customer, happening: Happening) -> Text? {
   own = customer.number
   match happening {
-    :arrived(number) if number == own => request(customer.person.order)
+    :arrived(number) if number == own => request(customer.person.ticket.items[0])
     :bought(number) if number == own and customer.is_offended() => "About time."
     :bought(number) if number == own => thanks[own % thanks.size]
     :bought(number) if customer.passed_over_by.has(number) => "I was before No. {number}!"

@@ -47,7 +47,7 @@ fn has_number_to_press(shop: Shop, order: Order) -> Bool {
 
 fn check_advice(shop: Shop) {
   customer = shop.line.customers[0]
-  (order, said) = (customer.person.order, advice(shop, customer))
+  (order, said) = (customer.person.ticket.items[0], advice(shop, customer))
   if said.contains("Wrap it") { expect order.fault(shop.stock.scale) is none }
   if said.contains("Put some back") { expect not can_be_finished(order, shop.stock.scale) }
   if said.contains("Press") { expect has_number_to_press(shop, order) }
@@ -68,7 +68,7 @@ test "whatever the advice says to cut, weigh or wrap can end in a sale" (
   for arrival in day.arrivals(seed) {
     var shop = shop_with([Person { ..arrival.person, patience: 5000 }])
     for attempt in attempts {
-      shop.clamp(arrival.person.order.food)
+      shop.clamp(arrival.person.ticket.items[0].food)
       shop.set_dial(attempt.thickness)
       check_advice(shop)
       shop.run(attempt.cut)

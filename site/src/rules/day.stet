@@ -5,6 +5,7 @@ import ./food { Food }
 import ./line { Person }
 import ./order { Order, Tolerance }
 import ./slicer { longest_run, thickest, thinnest }
+import ./ticket { Ticket }
 
 // Patience is in seconds, `leeway` is how far off a weight may be in percent, and `goal` is the
 // takings in cents that earn three stars.
@@ -44,7 +45,7 @@ pub fn Day.arrivals(self, seed: Int) -> List<Arrival> {
   claim every arrival in result {
     0 <= arrival.at < closing_time
       and arrival.person.patience >= seconds(47)
-      and is_reasonable(arrival.person.order)
+      and every item in arrival.person.ticket.items { is_reasonable(item) }
   }
 
   var rng = random.new(seed), arrivals = List<Arrival>()
@@ -52,7 +53,7 @@ pub fn Day.arrivals(self, seed: Int) -> List<Arrival> {
     person = Person {
       name,
       looks: rng.below(1_000_000),
-      order: generate_order(self, edit rng),
+      ticket: Ticket { items: [generate_order(self, edit rng)] },
       patience: seconds(@patience - 8 + rng.below(17)),
     }
 

@@ -1,5 +1,5 @@
 import ./filling { cuts_for }
-import ./samples { all_orders, cut, pass }
+import ./samples { all_orders, asking_for, cut, pass }
 import ./shop { Shop }
 import ./slicer { Thickness }
 import ./stock { Stock }
@@ -45,7 +45,7 @@ type LayersLeft = Int where 14 <= it <= 178
 
 // This person has just come in, to find their food partly cut and another food on the blade.
 fn shop_for(person: Person, seed: Int, layers_left: LayersLeft) -> Shop {
-  (food, at) = (person.order.food, seconds(30))
+  (food, at) = (person.ticket.items[0].food, seconds(30))
   var shop = Shop(seed, [Arrival { at, person }])
   while shop.stock.open_piece(food).remaining_layers() > layers_left {
     extra = shop.stock.open_piece(food).remaining_layers() - layers_left
@@ -71,7 +71,7 @@ fn plan(shop: Shop, order: Order) -> List<Thickness>? {
 
 // Plays the plan on the real slicer, and says whether No. 1 bought the parcel.
 fn is_served(edit shop: Shop) -> Bool {
-  order = copy shop.line.customers[0].person.order
+  order = copy shop.line.customers[0].person.ticket.items[0]
   cuts = plan(shop, order) else return false
   for thickness in cuts {
     shop.set_dial(thickness)
@@ -88,7 +88,7 @@ test "the least patient customer can be served any order, even as the piece runs
   set_time_limit(120s)
   for seed, order in all_orders() {
     for layers_left in [14, 15, 25, 26, 50, 90] {
-      person = Person { name: "Ada", looks: 0, order, patience: seconds(47) }
+      person = asking_for([order], patience: seconds(47))
       var shop = shop_for(person, seed, layers_left)
       expect is_served(edit shop)
     }

@@ -1,8 +1,9 @@
 // Everyone who has taken a number today, and how they were treated.
 import ./clock { seconds }
 import ./food { cents_for }
-import ./order { Fault, Order }
+import ./order { Fault }
 import ./piece { Slice, weigh }
+import ./ticket { Ticket }
 
 // The patience that someone loses each time they're passed over.
 pub const offense = seconds(8)
@@ -10,7 +11,7 @@ pub const offense = seconds(8)
 // Someone who's served the moment they arrive tips this percentage.
 const top_tip_percent = 40
 
-pub data Person { name: Text, looks: Int, order: Order, patience: Int }
+pub data Person { name: Text, looks: Int, ticket: Ticket, patience: Int }
 
 pub type Status = waiting | served(parcel: List<Slice>) | walked_out
 
@@ -40,7 +41,7 @@ pub fn Customer.grams_bought(self) -> Int {
 pub fn Customer.cents_paid(self) -> Int {
   // A buyer pays for their parcel's weight, to the nearest cent, and nobody else pays at all.
   claim if @status is :served(parcel) {
-    hundredths = parcel.sum(slice => slice.grams) * @person.order.food.price
+    hundredths = parcel.sum(slice => slice.grams) * @person.ticket.items[0].food.price
     hundredths - 50 < 100 * result <= hundredths + 50
   } else {
     result == 0
@@ -48,7 +49,7 @@ pub fn Customer.cents_paid(self) -> Int {
 
   claim result >= 0
 
-  cents_for(@grams_bought(), @person.order.food.price)
+  cents_for(@grams_bought(), @person.ticket.items[0].food.price)
 }
 
 // A tip shrinks with the wait, and someone who has taken offense leaves none.
@@ -71,7 +72,7 @@ pub type Line { pub readonly customers: List<Customer> }
   claim every i in 0..@customers.size { @customers[i].number == i + 1 }
   // Nobody has ever bought a parcel that their ticket rules out.
   claim every customer in @customers {
-    if customer.status is :served(parcel) { customer.person.order.is_met_by(parcel) }
+    if customer.status is :served(parcel) { customer.person.ticket.items[0].is_met_by(parcel) }
   }
   // Every grudge is against a later number, who really was served.
   claim every customer in @customers {
@@ -126,7 +127,7 @@ pub fn Line.join(edit self, take person: Person) -> Int {
 // Hands over a parcel. Returns why it was refused, or none if it was bought.
 pub fn Line.offer(edit self, number: Int, parcel: [Slice]) -> Fault? {
   require @is_waiting(number)
-  spec order = (old @customers)[number - 1].person.order
+  spec order = (old @customers)[number - 1].person.ticket.items[0]
   claim (result is none) == order.is_met_by(parcel)
   claim if result is some(fault) { order.is_fair_complaint(fault, parcel) }
   claim if result is none {
@@ -158,7 +159,7 @@ pub fn Line.offer(edit self, number: Int, parcel: [Slice]) -> Fault? {
     }
   }
 
-  if @customers[number - 1].person.order.fault(parcel) is some(fault) { return fault }
+  if @customers[number - 1].person.ticket.items[0].fault(parcel) is some(fault) { return fault }
   @customers[number - 1].status = :served(parcel)
   @customers = @customers.map(customer => after_sale_to(number, customer))
   none

@@ -12,7 +12,8 @@ type Habit = in_turn | combining
 
 fn choose(shop: Shop, habit: Habit) -> Customer? {
   waiting = shop.line.waiting().filter(customer => customer.number != shop.wrapping_for())
-  alike = waiting.first_where(customer => customer.person.order.food == shop.slicer.residue)
+  alike =
+    waiting.first_where(customer => customer.person.ticket.items[0].food == shop.slicer.residue)
   if habit == :combining and alike is some(customer) { return customer }
   waiting.first()
 }
@@ -31,7 +32,7 @@ fn plan(order: Order, piece: Piece) -> (Thickness, Run) {
 }
 
 fn fill(edit shop: Shop, customer: Customer) {
-  order = customer.person.order
+  order = customer.person.ticket.items[0]
   while shop.slicer.food != order.food and not shop.can_clamp(order.food) { shop.tick() }
   shop.clamp(order.food)
   (thickness, count) = plan(order, shop.stock.open_piece(order.food))

@@ -6,6 +6,7 @@ import ./order { Order, Tolerance }
 import ./piece { Slice }
 import ./shop { Shop }
 import ./slicer { Run }
+import ./ticket { Ticket }
 
 pub fn slices(food: Food, thickness: Int, weights: [Int]) -> List<Slice> {
   weights.map(grams => Slice { piece_id: 0, food, thickness, grams, depth: 0.0, cut_at: 0 })
@@ -28,7 +29,9 @@ pub fn all_orders() -> List<Order> {
   for day in Day.all {
     for seed in 0..100 {
       for arrival in day.arrivals(seed) {
-        if not orders.has(arrival.person.order) { orders.push(arrival.person.order) }
+        for item in arrival.person.ticket.items {
+          if not orders.has(item) { orders.push(item) }
+        }
       }
     }
   }
@@ -36,8 +39,12 @@ pub fn all_orders() -> List<Order> {
   orders
 }
 
+pub fn asking_for(take items: List<Order>, patience: Int = 600) -> Person {
+  Person { name: "Ada", looks: 0, ticket: Ticket { items }, patience }
+}
+
 pub fn wanting(food: Food, count: Int, patience: Int = 600) -> Person {
-  Person { name: "Ada", looks: 0, order: by_count(food, count), patience }
+  asking_for([by_count(food, count)], patience: patience)
 }
 
 pub fn shop_with(people: [Person]) -> Shop {

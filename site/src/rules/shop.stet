@@ -194,7 +194,7 @@ pub fn Shop.wrap(edit self, number: Int) {
 spec fn Shop.sells_to(self, number: Int, time: Int) -> Bool {
   @chore == :wrapping(number)
     and time >= @chore_began + 25
-    and @line.customers[number - 1].person.order.is_met_by(@stock.scale)
+    and @line.customers[number - 1].person.ticket.items[0].is_met_by(@stock.scale)
 }
 
 // Someone is served exactly when a wrap that fits their ticket ends, and gets what was weighed.
@@ -264,7 +264,7 @@ spec fn Shop.has_logged_only_fair_complaints(self, earlier: Shop) -> Bool {
   every entry in @log {
     if entry.happening is :refused(number, fault) and not earlier.log.has(entry) {
       earlier.chore == :wrapping(number)
-        and earlier.line.customers[number - 1].person.order.is_fair_complaint(
+        and earlier.line.customers[number - 1].person.ticket.items[0].is_fair_complaint(
           fault, earlier.stock.scale,
         )
     }

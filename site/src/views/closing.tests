@@ -56,7 +56,7 @@ fn serve_everyone(tab: BrowserTab, day: Day, week: Int, after_sale: fn(Int)) -> 
   seed = week * 6 + Int(day)
   var stock = Stock(seed), grams = 0
   for index, arrival in day.arrivals(seed) {
-    (order, food) = (arrival.person.order, arrival.person.order.food)
+    (order, food) = (arrival.person.ticket.items[0], arrival.person.ticket.items[0].food)
     expect becomes_true(1m, () => tab.is_visible("Wrap for No. {index + 1}"))
     var later = copy stock
     later.replace_piece(food, 0)

@@ -35,7 +35,7 @@ pub view Counter() {
 }
 
 view Ticket(customer: Customer) {
-  live order = customer.person.order
+  live order = customer.person.ticket.items[0]
 
   <button
     class="plain ticket {@order.food.name}"

@@ -45,7 +45,7 @@ test "all week, each ticket prints its own customer's whole order" with test_tab
     wait(100ms * (arrival.at - now))
     now = arrival.at
     ticket = "#customer-{index + 1} .ticket"
-    order = arrival.person.order
+    order = arrival.person.ticket.items[0]
     expect tab.texts(css("{ticket} .heading b")).map(text => text.lower_ascii())
       == ["no. {index + 1}", order.food.name]
     expect tab.texts(css("{ticket} .tolerance")).map(line => read_tolerance(line))

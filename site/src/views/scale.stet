@@ -26,12 +26,12 @@ pub view Scale() {
       <FanScale
         slices={@parcel}
         pieces={game.shop.stock.pieces}
-        wanted={game.customer?.person.order.tolerance(:weight)}
+        wanted={game.customer?.person.ticket.items[0].tolerance(:weight)}
         is_wrapping={not game.shop.is_scale_free()}
       />
     </div>
     <ul class="checks">
-      if game.customer is some(customer) { <Checks order={customer.person.order}/> }
+      if game.customer is some(customer) { <Checks order={customer.person.ticket.items[0]}/> }
     </ul>
     <div class="buttons">
       <button
@@ -95,7 +95,7 @@ fn reading(measure: Measure, slices: [Slice]) -> Text {
 }
 
 view WrapButton(customer: Customer) {
-  live fault = customer.person.order.fault(@parcel)
+  live fault = customer.person.ticket.items[0].fault(@parcel)
   live ahead = game.waiting.count(other => other.number < customer.number)
 
   <button
