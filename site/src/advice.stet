@@ -25,8 +25,8 @@ pub fn advice(shop: Shop, serving: Customer?) -> Text {
 
 // This is none when all that the parcel lacks is more slices.
 fn about_parcel(shop: Shop, customer: Customer) -> Text? {
-  (order, parcel) = (customer.person.ticket.items[0], shop.stock.scale)
-  if order.fault(parcel) is none {
+  (order, parcel) = (shop.item_in_hand(customer), shop.stock.scale)
+  refusal = customer.fault(parcel) else {
     next = if shop.can_wrap(customer.number) {
       "Wrap it."
     } else {
@@ -36,7 +36,8 @@ fn about_parcel(shop: Shop, customer: Customer) -> Text? {
     return "That fits No. {customer.number}'s ticket. {next}"
   }
 
-  fault = try lasting_fault(order, parcel)
+  is_about_food = refusal is :wrong_food | :mixed_foods | :already_bagged
+  fault = if is_about_food { refusal } else { try lasting_fault(order, parcel) }
   if fault == :under(:weight) { return "Too light. Swap a slice for a thicker one." }
   "{words.complaint(fault)} for No. {customer.number}. Put some back, or click another ticket."
 }
@@ -70,7 +71,7 @@ fn can_finish_with(order: Order, parcel: [Slice], grams: Int) -> Bool {
 }
 
 fn about_slicing(shop: Shop, customer: Customer) -> Text {
-  (order, who) = (customer.person.ticket.items[0], "No. {customer.number}")
+  (order, who) = (shop.item_in_hand(customer), "No. {customer.number}")
   parcel = shop.stock.scale
   for index, tray in shop.stock.trays {
     if is_worth_weighing(order, parcel, tray) {

@@ -1,15 +1,16 @@
 // Takes the advice at its word, on benches that a newcomer might have made.
 import ./advice { advice }
 import ./rules/day { Day }
+import ./rules/food { Food }
 import ./rules/line { Person }
 import ./rules/order { Order }
 import ./rules/piece { Slice, weigh }
-import ./rules/samples { shop_with, slices }
+import ./rules/samples { asking_for, by_count, cut, pass, serve, shop_with, slices }
 import ./rules/shop { Shop }
 import ./rules/slicer { Run, Thickness }
 import ./rules/stock { TrayNumber }
 
-data Attempt { thickness: Thickness, cut: Run, tray: TrayNumber, weighed: Run }
+data Attempt { thickness: Thickness, cut: Run, tray: TrayNumber, weighed: Run, item: u8 }
 type Attempts = List<Attempt> where it.size <= 5
 
 // Whether any slices at all could be added to make a parcel that's bought.
@@ -47,8 +48,12 @@ fn has_number_to_press(shop: Shop, order: Order) -> Bool {
 
 fn check_advice(shop: Shop) {
   customer = shop.line.customers[0]
-  (order, said) = (customer.person.ticket.items[0], advice(shop, customer))
-  if said.contains("Wrap it") { expect order.fault(shop.stock.scale) is none }
+  (order, said) = (shop.item_in_hand(customer), advice(shop, customer))
+  if said.contains("Wrap it") {
+    expect order.fault(shop.stock.scale) is none and customer.fault(shop.stock.scale) is none
+    expect shop.can_wrap(1)
+  }
+
   if said.contains("Put some back") { expect not can_be_finished(order, shop.stock.scale) }
   if said.contains("Press") { expect has_number_to_press(shop, order) }
   if said.contains("won't fit") { expect not has_number_to_press(shop, order) }
@@ -68,7 +73,8 @@ test "whatever the advice says to cut, weigh or wrap can end in a sale" (
   for arrival in day.arrivals(seed) {
     var shop = shop_with([Person { ..arrival.person, patience: 5000 }])
     for attempt in attempts {
-      shop.clamp(arrival.person.ticket.items[0].food)
+      items = arrival.person.ticket.items
+      shop.clamp(items[attempt.item % items.size].food)
       shop.set_dial(attempt.thickness)
       check_advice(shop)
       shop.run(attempt.cut)
@@ -78,7 +84,49 @@ test "whatever the advice says to cut, weigh or wrap can end in a sale" (
       for _ in 0..attempt.weighed {
         shop.weigh_one(attempt.tray)
         check_advice(shop)
+        if shop.line.customers[0].needs_bag()
+            and shop.line.customers[0].fault(shop.stock.scale) is none {
+          shop.wrap(1)
+          pass(edit shop, 25)
+        }
       }
     }
   }
+}
+
+fn ham_and_bacon() -> Shop {
+  shop_with([asking_for([by_count(:ham, 2), by_count(:bacon, 3)])])
+}
+
+fn advice_for_first(shop: Shop) -> Text { advice(shop, shop.line.customers[0]) }
+
+fn food_in_hand(shop: Shop) -> Food { shop.item_in_hand(shop.line.customers[0]).food }
+
+test "of two items, the one on the scale counts, else the one that's clamped, else the first" {
+  var shop = ham_and_bacon()
+  cut(edit shop, :cheese, 1)
+  expect advice_for_first(shop).starts_with("No. 1 wants ham.")
+  shop.weigh_all(0)
+  expect food_in_hand(shop) == :ham and advice_for_first(shop).starts_with("Wrong food for No. 1.")
+  cut(edit shop, :bacon, 1)
+  expect food_in_hand(shop) == :bacon
+
+  shop.bin_scale()
+  shop.weigh_all(0)
+  cut(edit shop, :ham, 1)
+  expect advice_for_first(shop).starts_with("No. 1 wants bacon.")
+  shop.weigh_all(0)
+  expect food_in_hand(shop) == :bacon
+    and advice_for_first(shop).starts_with("Mixed foods for No. 1.")
+}
+
+test "the advice passes by a bagged item, though its food is clamped or on the scale" {
+  var shop = ham_and_bacon()
+  cut(edit shop, :ham, 2)
+  serve(edit shop, 1)
+  cut(edit shop, :ham, 2)
+  expect advice_for_first(shop).starts_with("No. 1 wants bacon.")
+  shop.weigh_all(0)
+  expect food_in_hand(shop) == :bacon
+  expect advice_for_first(shop).starts_with("Already bagged for No. 1. Put some back")
 }

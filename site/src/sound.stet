@@ -26,6 +26,7 @@ pub fn play(happening: Happening) {
 fn tones(happening: Happening) -> List<Tone> {
   match happening {
     :arrived(_) => [bell(988.0, 0.0), bell(784.0, 0.14)]
+    :bagged(_) => [bell(1568.0, 0.0)]
     :bought(_) => [bell(1568.0, 0.0), bell(2093.0, 0.07), bell(2637.0, 0.14)]
     :refused(_, _) => [Tone { from: 160.0, to: 140.0, length: 0.35, timbre: :buzzy }]
     :walked_out(_) => [Tone { from: 300.0, to: 110.0, length: 0.7, timbre: :buzzy }]

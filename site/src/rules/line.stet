@@ -1,9 +1,9 @@
 // Everyone who has taken a number today, and how they were treated.
 import ./clock { seconds }
 import ./food { cents_for }
-import ./order { Fault }
+import ./order { Fault, Order }
 import ./piece { Slice, weigh }
-import ./ticket { Ticket }
+import ./ticket { Ticket, is_bagged }
 
 // The patience that someone loses each time they're passed over.
 pub const offense = seconds(8)
@@ -13,6 +13,7 @@ const top_tip_percent = 40
 
 pub data Person { name: Text, looks: Int, ticket: Ticket, patience: Int }
 
+// A buyer leaves with the parcel that completed the sale, and with their bag if they have one.
 pub type Status = waiting | served(parcel: List<Slice>) | walked_out
 
 pub type Customer {
@@ -20,36 +21,62 @@ pub type Customer {
   pub readonly person: Person,
   pub readonly patience_left: Int,
   pub readonly status: Status = :waiting,
+  pub readonly bag: List<Slice> = [],
   pub readonly passed_over_by: List<Int> = [],
 }
   // Nobody has more patience than they came with, or walks out with any left.
   claim @patience_left <= @person.patience
   claim if @status is :walked_out { @patience_left <= 0 }
+  // A ticket is sold whole or not at all.
+  claim if @status is :served(parcel) { @person.ticket.is_filled_by(@bag, parcel) }
+  claim if @status is :walked_out { @bag.size == 0 }
+  // A bag holds a fitting parcel for one item of two.
+  claim if @bag.size > 0 {
+    @person.ticket.items.size == 2 and any item in @person.ticket.items { item.is_met_by(@bag) }
+  }
 
 pub fn Customer.is_waiting(self) -> Bool { @status is :waiting }
 
 pub fn Customer.is_offended(self) -> Bool { not @passed_over_by.is_empty() }
 
+pub fn Customer.fault(self, parcel: [Slice]) -> Fault? { @person.ticket.fault(@bag, parcel) }
+
+pub fn Customer.unfilled(self) -> List<Order> {
+  @person.ticket.items.filter(item => not is_bagged(item, @bag))
+}
+
+// Whether the next parcel that they take would go in a bag, and not complete a sale.
+pub fn Customer.needs_bag(self) -> Bool { @person.ticket.items.size == 2 and @bag.is_empty() }
+
 pub spec fn Customer.copies_bought(self, slice: Slice) -> Int {
-  if @status is :served(parcel) { parcel.count_of(slice) } else { 0 }
+  if @status is :served(parcel) { @bag.count_of(slice) + parcel.count_of(slice) } else { 0 }
 }
 
 pub fn Customer.grams_bought(self) -> Int {
-  if @status is :served(parcel) { weigh(parcel) } else { 0 }
+  if @status is :served(parcel) { weigh(@bag) + weigh(parcel) } else { 0 }
 }
 
 pub fn Customer.cents_paid(self) -> Int {
-  // A buyer pays for their parcel's weight, to the nearest cent, and nobody else pays at all.
+  // A buyer pays for each item's parcel to the nearest cent, and nobody else pays at all.
   claim if @status is :served(parcel) {
-    hundredths = parcel.sum(slice => slice.grams) * @person.ticket.items[0].food.price
-    hundredths - 50 < 100 * result <= hundredths + 50
+    result == @person.ticket.items.sum(item => {
+      if item.is_met_by(parcel) { cents_due(item, parcel) } else { cents_due(item, @bag) }
+    })
   } else {
     result == 0
   }
 
   claim result >= 0
 
-  cents_for(@grams_bought(), @person.ticket.items[0].food.price)
+  if @status is :served(parcel) { price(@bag) + price(parcel) } else { 0 }
+}
+
+spec fn cents_due(item: Order, parcel: [Slice]) -> Int {
+  (parcel.sum(slice => slice.grams) * item.food.price + 50) / 100
+}
+
+fn price(parcel: [Slice]) -> Int {
+  if parcel.first() is some(slice) { cents_for(weigh(parcel), slice.food.price) } else { 0 }
 }
 
 // A tip shrinks with the wait, and someone who has taken offense leaves none.
@@ -70,10 +97,6 @@ pub fn Customer.cents_tipped(self) -> Int {
 
 pub type Line { pub readonly customers: List<Customer> }
   claim every i in 0..@customers.size { @customers[i].number == i + 1 }
-  // Nobody has ever bought a parcel that their ticket rules out.
-  claim every customer in @customers {
-    if customer.status is :served(parcel) { customer.person.ticket.items[0].is_met_by(parcel) }
-  }
   // Every grudge is against a later number, who really was served.
   claim every customer in @customers {
     every later in customer.passed_over_by {
@@ -81,12 +104,16 @@ pub type Line { pub readonly customers: List<Customer> }
     }
   }
   // Nobody loses their place or has their order changed, and whoever has left is never touched.
+  // Nothing goes into or out of a filled bag, unless its owner walks out.
   claim every method { @carries_on(old self) }
 
 pub spec fn Line.carries_on(self, earlier: Line) -> Bool {
   @customers.size >= earlier.customers.size and every i, was in earlier.customers {
     identical(@customers[i].person, was.person)
       and (was.status is :waiting or identical(@customers[i], was))
+      and (was.bag.size == 0
+        or identical(@customers[i].bag, was.bag)
+        or @customers[i].status is :walked_out)
   }
 }
 
@@ -116,6 +143,7 @@ pub fn Line.join(edit self, take person: Person) -> Int {
     and identical(newcomer.person, person)
     and newcomer.status is :waiting
     and newcomer.patience_left == person.patience
+    and newcomer.bag.is_empty()
     and newcomer.passed_over_by.is_empty()
   claim every slice: Slice { @copies_bought(slice) == old @copies_bought(slice) }
 
@@ -124,33 +152,40 @@ pub fn Line.join(edit self, take person: Person) -> Int {
   number
 }
 
-// Hands over a parcel. Returns why it was refused, or none if it was bought.
+// Hands over a parcel. Returns why it was refused, or none if it was bagged or bought.
 pub fn Line.offer(edit self, number: Int, parcel: [Slice]) -> Fault? {
   require @is_waiting(number)
-  spec order = (old @customers)[number - 1].person.ticket.items[0]
-  claim (result is none) == order.is_met_by(parcel)
-  claim if result is some(fault) { order.is_fair_complaint(fault, parcel) }
-  claim if result is none {
-    @customers[number - 1].status is :served(bought) and identical(bought[..], parcel)
-  } else {
-    identical(self, old self)
+  spec ticket = (old @customers)[number - 1].person.ticket
+  spec bag = (old @customers)[number - 1].bag
+  spec is_sale = ticket.is_filled_by(bag, parcel)
+  claim (result is none) == ticket.accepts(bag, parcel)
+  claim if result is some(fault) {
+    ticket.is_fair_complaint(fault, bag, parcel) and identical(self, old self)
   }
 
-  claim if result is none {
-    every slice: Slice {
-      @copies_bought(slice) == old @copies_bought(slice) + parcel.count_of(slice)
-    }
+  claim if is_sale {
+    @customers[number - 1].status is :served(bought)
+      and identical(bought[..], parcel)
+      and identical(@customers[number - 1].bag, bag)
+  } else if result is none {
+    @is_waiting(number) and bag.size == 0 and identical(@customers[number - 1].bag[..], parcel)
   }
 
-  // Nobody else is served or sent away.
+  claim every slice: Slice {
+    gained = if is_sale { bag.count_of(slice) + parcel.count_of(slice) } else { 0 }
+    @copies_bought(slice) == old @copies_bought(slice) + gained
+  }
+
+  // Nobody else is served or sent away, or has their bag touched.
   claim every i, was in old @customers {
-    was.number == number or identical(@customers[i].status, was.status)
+    was.number == number
+      or (identical(@customers[i].status, was.status) and identical(@customers[i].bag, was.bag))
   }
 
   // A sale offends everyone who's still waiting with an earlier number, and nobody else.
   claim @customers.size == old @customers.size
   claim every i, was in old @customers {
-    if result is none and was.status is :waiting and was.number < number {
+    if is_sale and was.status is :waiting and was.number < number {
       @customers[i].passed_over_by == was.passed_over_by + [number]
         and @customers[i].patience_left == was.patience_left - offense
     } else {
@@ -159,9 +194,14 @@ pub fn Line.offer(edit self, number: Int, parcel: [Slice]) -> Fault? {
     }
   }
 
-  if @customers[number - 1].person.ticket.items[0].fault(parcel) is some(fault) { return fault }
-  @customers[number - 1].status = :served(parcel)
-  @customers = @customers.map(customer => after_sale_to(number, customer))
+  if @customers[number - 1].fault(parcel) is some(fault) { return fault }
+  if @customers[number - 1].needs_bag() {
+    @customers[number - 1].bag = parcel
+  } else {
+    @customers[number - 1].status = :served(parcel)
+    @customers = @customers.map(customer => after_sale_to(number, customer))
+  }
+
   none
 }
 
@@ -191,7 +231,7 @@ pub fn Line.wait(edit self, attended: Int?) {
         and (if leaves {
           @customers[i].status is :walked_out
         } else {
-          @customers[i].status is :waiting
+          @customers[i].status is :waiting and identical(@customers[i].bag, was.bag)
         })
     } else {
       identical(@customers[i], was)
@@ -206,6 +246,6 @@ pub fn Line.wait(edit self, attended: Int?) {
 fn after_tick(customer: Customer, is_attended: Bool) -> Customer {
   if not customer.is_waiting() { return customer }
   patience_left = customer.patience_left - 1
-  stays = patience_left > 0 or is_attended
-  Customer { ..customer, patience_left, status: if stays { :waiting } else { :walked_out } }
+  if patience_left > 0 or is_attended { return Customer { ..customer, patience_left } }
+  Customer { ..customer, patience_left, status: :walked_out, bag: [] }
 }

@@ -3,8 +3,8 @@
 import ./clock { closing_time, seconds }
 import ./day { Arrival }
 import ./food { Food }
-import ./line { Line }
-import ./order { Fault }
+import ./line { Customer, Line }
+import ./order { Fault, Order }
 import ./piece { Slice }
 import ./slicer { Run, Slicer, Thickness, thickest }
 import ./stock { Stock, TrayNumber, fresh, tray_count }
@@ -21,6 +21,7 @@ pub table Chore         | ticks: Int {
 
 pub type Happening =
   | arrived(number: Int)
+  | bagged(number: Int)
   | bought(number: Int)
   | refused(number: Int, fault: Fault)
   | walked_out(number: Int)
@@ -67,6 +68,11 @@ pub type Shop {
   }
   // The slices that count as sold are the very ones in the customers' parcels.
   claim every slice: Slice { @stock.sold.count_of(slice) == @line.copies_bought(slice) }
+  // The bags that the stock counts are the very ones that waiting customers have.
+  claim every number, bag in @stock.bags { @line.is_waiting(number) and bag.size > 0 }
+  claim every customer in @line.customers {
+    if customer.status is :waiting { identical(@stock.bag(customer.number), customer.bag[..]) }
+  }
   // Nobody walks out while their parcel is being wrapped.
   claim if @chore is some(:wrapping(number)) { @line.is_waiting(number) }
 
@@ -180,6 +186,20 @@ pub fn Shop.ticks_until_dry(self, tray: TrayNumber) -> Int {
   max(0, oldest + shelf_life - @now)
 }
 
+// The unfilled item that you seem to be working on. Slices come off the top of the scale, so of two
+// foods there, the lower one counts.
+pub fn Shop.item_in_hand(self, customer: Customer) -> Order {
+  claim customer.person.ticket.items.has(result)
+  claim every slice in customer.bag { slice.food != result.food }
+
+  items = customer.unfilled()
+  for slice in @stock.scale {
+    if items.first_where(item => item.food == slice.food) is some(weighed) { return weighed }
+  }
+
+  items.first_where(item => item.food == @slicer.food) else items[0]
+}
+
 pub fn Shop.can_wrap(self, number: Int) -> Bool {
   @chore is none and not @stock.scale.is_empty() and @line.is_waiting(number)
 }
@@ -190,14 +210,39 @@ pub fn Shop.wrap(edit self, number: Int) {
   @chore_began = @now
 }
 
-// Whether a parcel for this number is wrapped by that time, and fits their ticket.
-spec fn Shop.sells_to(self, number: Int, time: Int) -> Bool {
-  @chore == :wrapping(number)
-    and time >= @chore_began + 25
-    and @line.customers[number - 1].person.ticket.items[0].is_met_by(@stock.scale)
+spec fn Shop.has_wrapped_for(self, number: Int, time: Int) -> Bool {
+  @chore == :wrapping(number) and time >= @chore_began + 25
 }
 
-// Someone is served exactly when a wrap that fits their ticket ends, and gets what was weighed.
+// Whether a parcel for this number is wrapped by that time, and fits an item that they still need.
+spec fn Shop.supplies(self, number: Int, time: Int) -> Bool {
+  if not @has_wrapped_for(number, time) { return false }
+  customer = @line.customers[number - 1]
+  customer.person.ticket.accepts(customer.bag, @stock.scale)
+}
+
+// Whether it also completes their ticket.
+spec fn Shop.sells_to(self, number: Int, time: Int) -> Bool {
+  if not @has_wrapped_for(number, time) { return false }
+  customer = @line.customers[number - 1]
+  customer.person.ticket.is_filled_by(customer.bag, @stock.scale)
+}
+
+// A bag is filled only by a first accepted parcel, with what was weighed. It then stays as it is,
+// unless its owner walks out, when all of it goes into the scraps.
+spec fn Shop.has_kept_the_bags(self, earlier: Shop) -> Bool {
+  every i, was in earlier.line.customers {
+    is_bagging = earlier.supplies(was.number, @now) and not earlier.sells_to(was.number, @now)
+    bag = if is_bagging { earlier.stock.scale } else { was.bag }
+    if @line.customers[i].status is :walked_out {
+      every slice in bag { @stock.has_scrapped(slice, :left_behind) }
+    } else {
+      identical(@line.customers[i].bag, bag)
+    }
+  }
+}
+
+// Someone is served exactly when a wrap completes their ticket, and gets what was weighed.
 spec fn Shop.has_served_just_the_buyer(self, earlier: Shop) -> Bool {
   every i, was in earlier.line.customers {
     if earlier.sells_to(was.number, @now) {
@@ -251,11 +296,11 @@ spec fn Shop.has_kept_at_the_chore(self, earlier: Shop) -> Bool {
   }
 }
 
-// A parcel that's wrapped and not bought goes into the scraps, down to the last slice.
+// A parcel that's wrapped and not accepted goes into the scraps, down to the last slice.
 spec fn Shop.has_scrapped_any_refusal(self, earlier: Shop) -> Bool {
   number = earlier.wrapping_for() else return true
   @now < earlier.chore_began + 25
-    or earlier.sells_to(number, @now)
+    or earlier.supplies(number, @now)
     or every slice in earlier.stock.scale { @stock.has_scrapped(slice, :refused) }
 }
 
@@ -264,8 +309,10 @@ spec fn Shop.has_logged_only_fair_complaints(self, earlier: Shop) -> Bool {
   every entry in @log {
     if entry.happening is :refused(number, fault) and not earlier.log.has(entry) {
       earlier.chore == :wrapping(number)
-        and earlier.line.customers[number - 1].person.ticket.items[0].is_fair_complaint(
-          fault, earlier.stock.scale,
+        and earlier.line.customers[number - 1].person.ticket.is_fair_complaint(
+          fault,
+          earlier.line.customers[number - 1].bag,
+          earlier.stock.scale,
         )
     }
   }
@@ -283,6 +330,7 @@ pub fn Shop.tick(edit self) {
   claim @is_over() or @has_run_the_slicer(old self)
   claim @is_over() or @has_kept_at_the_chore(old self)
   claim @line.carries_on(old @line)
+  claim @has_kept_the_bags(old self)
   claim @has_served_just_the_buyer(old self)
   claim @has_offended_just_those_ahead(old self)
   claim @has_scrapped_any_refusal(old self)
@@ -352,6 +400,7 @@ fn Shop.work_on_chore(edit self) {
   claim @stock.has_same_slices(old @stock)
   claim @now == old @now and @line.carries_on(old @line)
   claim @line.customers.size == old @line.customers.size
+  claim @has_kept_the_bags(old self)
   claim @has_served_just_the_buyer(old self)
   claim @has_offended_just_those_ahead(old self)
   claim @has_scrapped_any_refusal(old self)
@@ -381,6 +430,9 @@ fn Shop.hand_over(edit self, number: Int) {
   if @line.offer(number, @stock.scale) is some(fault) {
     @stock.scrap_scale(:refused)
     @note(:refused(number, fault))
+  } else if @line.is_waiting(number) {
+    @stock.bag_scale(number)
+    @note(:bagged(number))
   } else {
     @stock.sell(number)
     @note(:bought(number))
@@ -403,7 +455,8 @@ fn Shop.dry_slices(edit self) {
 
 fn Shop.keep_customers_waiting(edit self) {
   claim @has_logged_no_complaint(old self)
-  claim identical(self, Shop { ..old self, line: @line, log: @log })
+  claim identical(self, Shop { ..old self, stock: @stock, line: @line, log: @log })
+  claim @stock.has_only_lost_bags(old @stock)
   claim @line.carries_on(old @line) and @line.customers.size == old @line.customers.size
   claim every i, was in old @line.customers {
     @line.customers[i].passed_over_by == was.passed_over_by
@@ -415,14 +468,36 @@ fn Shop.keep_customers_waiting(edit self) {
     if was.status is :waiting {
       customer = @line.customers[i]
       stays = customer.patience_left > 0 or @chore == :wrapping(was.number)
-      if stays { customer.status is :waiting } else { customer.status is :walked_out }
+      if stays {
+        customer.status is :waiting and identical(customer.bag, was.bag)
+      } else {
+        customer.status is :walked_out
+          and every slice in was.bag { @stock.has_scrapped(slice, :left_behind) }
+      }
     }
   }
 
   numbers = @line.waiting().map(customer => customer.number)
   @line.wait(@wrapping_for())
+  scrap_bags_left_behind(edit @stock, @line)
   for number in numbers {
     if not @line.is_waiting(number) { @note(:walked_out(number)) }
+  }
+}
+
+fn scrap_bags_left_behind(edit stock: Stock, line: Line) {
+  claim stock.has_only_lost_bags(old stock)
+  claim every number: Int {
+    if line.is_waiting(number) {
+      identical(stock.bags.get(number), (old stock).bags.get(number))
+    } else {
+      not stock.bags.has(number)
+        and every slice in (old stock).bag(number) { stock.has_scrapped(slice, :left_behind) }
+    }
+  }
+
+  for number in stock.bags.keys() {
+    if not line.is_waiting(number) { stock.scrap_bag(number) }
   }
 }
 
@@ -442,6 +517,7 @@ fn Shop.let_customers_in(edit self) {
 }
 
 fn Shop.clear_the_bench(edit self) {
+  proved require @stock.bags.size == 0
   claim @stock.is_bench_clear() and @stock.only_scrapped_as(:unsold, old @stock)
   claim identical(self, Shop { ..old self, stock: @stock, slicer: @slicer })
 

@@ -286,11 +286,17 @@ pub fn Stock.sell(edit self, number: Int) {
   @sold.append(replace(edit @scale, []))
 }
 
+// Nothing has changed, except that bags may have been left behind.
+pub spec fn Stock.has_only_lost_bags(self, earlier: Stock) -> Bool {
+  @has_same_slices(earlier)
+    and @only_scrapped_as(:left_behind, earlier)
+    and identical(self, Stock { ..earlier, bags: @bags, scraps: @scraps })
+}
+
 pub fn Stock.scrap_bag(edit self, number: Int) {
-  claim @has_same_slices(old self) and @only_scrapped_as(:left_behind, old self)
+  claim @has_only_lost_bags(old self)
   claim not @bags.has(number) and @has_same_bags_but(number, old self)
   claim every slice in old @bag(number) { @has_scrapped(slice, :left_behind) }
-  claim identical(self, Stock { ..old self, bags: @bags, scraps: @scraps })
 
   bag = @bags.swap_remove(number) else return
   for slice in bag { @scraps.push(Scrap { slice, reason: :left_behind }) }

@@ -8,6 +8,7 @@ import ../rules/piece { Slice, weigh }
 import ../words
 
 live parcel = game.shop.stock.scale
+live item = game.customer.map(customer => game.shop.item_in_hand(customer))
 live can_change = game.shop.is_scale_free() and not @parcel.is_empty()
 
 pub view Scale() {
@@ -26,12 +27,12 @@ pub view Scale() {
       <FanScale
         slices={@parcel}
         pieces={game.shop.stock.pieces}
-        wanted={game.customer?.person.ticket.items[0].tolerance(:weight)}
+        wanted={@item?.tolerance(:weight)}
         is_wrapping={not game.shop.is_scale_free()}
       />
     </div>
     <ul class="checks">
-      if game.customer is some(customer) { <Checks order={customer.person.ticket.items[0]}/> }
+      if @item is some(item) { <Checks order={item}/> }
     </ul>
     <div class="buttons">
       <button
@@ -95,13 +96,14 @@ fn reading(measure: Measure, slices: [Slice]) -> Text {
 }
 
 view WrapButton(customer: Customer) {
-  live fault = customer.person.ticket.items[0].fault(@parcel)
+  live fault = customer.fault(@parcel)
   live ahead = game.waiting.count(other => other.number < customer.number)
+  live is_rude = @ahead > 0 and not customer.needs_bag()
 
   <button
     class="wrap"
     class.doomed={@fault is not none}
-    class.rude={@ahead > 0}
+    class.rude={@is_rude}
     disabled={not game.shop.can_wrap(customer.number)}
     on.click={game.play(:wrap(customer.number))}
   >
@@ -110,10 +112,12 @@ view WrapButton(customer: Customer) {
     </b>
     if @fault is some(fault) and fault != :empty {
       <small>"Will refuse: {words.complaint(fault).lower_ascii()}"</small>
-    } else if @ahead > 0 {
+    } else if @is_rude {
       <small>"Passes over {@ahead.with_noun("person", "people")}"</small>
     } else if game.shop.is_changing_food() {
       <small>"Your hands are busy"</small>
+    } else if customer.needs_bag() {
+      <small>"Goes in their bag"</small>
     }
   </button>
 }

@@ -43,7 +43,8 @@ fn activity(shop: Shop) -> Text {
 fn forecast(shop: Shop, food: Food) -> Text {
   thickness = shop.slicer.thickness
   weight = words.grams(shop.stock.open_piece(food).next_slice_grams(thickness))
-  suited = shop.line.waiting().filter(customer => customer.person.ticket.items[0].can_use(food, thickness))
+  suited = shop.line.waiting()
+    .filter(customer => customer.unfilled().any(item => item.can_use(food, thickness)))
   whom = if suited.is_empty() {
     "nobody"
   } else {
