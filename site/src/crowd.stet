@@ -2,8 +2,8 @@
 import ./art/portrait { Mood }
 import ./rules/clock { seconds }
 import ./rules/line { Customer }
-import ./rules/order { Order }
 import ./rules/shop { Happening, Shop }
+import ./rules/ticket { Ticket }
 import ./words
 
 pub const about_to_leave = seconds(15)
@@ -49,7 +49,7 @@ pub fn mood(customer: Customer) -> Mood {
 fn remark(customer: Customer, happening: Happening) -> Text? {
   own = customer.number
   match happening {
-    :arrived(number) if number == own => request(customer.person.ticket.items[0])
+    :arrived(number) if number == own => request(customer.person.ticket)
     :bought(number) if number == own and customer.is_offended() => "About time."
     :bought(number) if number == own => thanks[own % thanks.size]
     :bought(number) if customer.passed_over_by.has(number) => "I was before No. {number}!"
@@ -59,7 +59,9 @@ fn remark(customer: Customer, happening: Happening) -> Text? {
   }
 }
 
-fn request(order: Order) -> Text {
+fn request(ticket: Ticket) -> Text {
+  order = ticket.items[0]
+  if ticket.items.get(1) is some(second) { return "{order.food.label} and {second.food.name}?" }
   asked = order.tolerances[0]
   match asked.measure {
     :weight => "{(asked.low + asked.high) / 2} g of {order.food.name}?"

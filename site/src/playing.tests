@@ -29,6 +29,11 @@ pub fn cut(tab: BrowserTab, food: Str, count: Int) {
   wait(1600ms + 800ms * count)
 }
 
+pub fn wipe_and_cut(tab: BrowserTab, food: Str, count: Int) {
+  cut(tab, food, count)
+  wait(4s)
+}
+
 pub fn wrap(tab: BrowserTab) {
   tab.click(css(".wrap"))
   wait(3s)

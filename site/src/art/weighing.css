@@ -16,6 +16,10 @@ text { fill: var(--ink); font: 700 14px var(--font-heading); text-anchor: middle
 .string { fill: none; stroke: var(--red); stroke-width: 2.5; stroke-dasharray: 1; animation: tie 1.6s 1.2s linear both }
 .wrapping { animation: hand-over 0.4s 2.1s ease-in forwards }
 
+.little-parcel { width: 1.5rem; height: 1rem }
+.little-parcel rect { fill: #dfbb88; stroke: #8a6636 }
+.little-parcel path { fill: none; stroke: var(--red); stroke-width: 1.6 }
+
 @keyframes land { from { opacity: 0; transform: translate(-50px, -30px) } }
 @keyframes fold { from { scale: 0 1 } }
 @keyframes tie { from { stroke-dashoffset: 1 } }

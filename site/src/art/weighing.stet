@@ -78,3 +78,10 @@ view Graduations() {
     </g>
   }
 }
+
+pub view LittleParcel() {
+  <svg class="little-parcel" viewBox="0 0 30 20" role="img" aria-label="Bagged">
+    <rect x="1" y="5" width="28" height="14" rx="2"/>
+    <path d="M1 12h28M15 19v-14c-11 -9 -11 4 0 0c11 -9 11 4 0 0"/>
+  </svg>
+}

@@ -7,15 +7,16 @@ import ./order { Order, Tolerance }
 import ./slicer { longest_run, thickest, thinnest }
 import ./ticket { Ticket }
 
-// Patience is in seconds, `leeway` is how far off a weight may be in percent, and `goal` is the
-// takings in cents that earn three stars.
-pub table Day | label: Str  | customers: Int | patience: Int | leeway: Int | goal: Int {
-  monday      | "Monday"    | 11             | 85            | 14          | 4000
-  tuesday     | "Tuesday"   | 13             | 72            | 12          | 4800
-  wednesday   | "Wednesday" | 15             | 65            | 11          | 5600
-  thursday    | "Thursday"  | 18             | 60            | 10          | 6400
-  friday      | "Friday"    | 21             | 58            | 9           | 6800
-  saturday    | "Saturday"  | 25             | 55            | 8           | 7200
+// `doubles` is how many of the customers want two items. Patience is in seconds, `leeway` is how
+// far off a weight may be in percent, and `goal` is the takings in cents that earn three stars.
+pub table Day | label: Str | customers: Int | doubles: Int | patience: Int | leeway: Int
+    | goal: Int {
+  monday    | "Monday"    | 11 | 0 | 85 | 14 | 4000
+  tuesday   | "Tuesday"   | 13 | 3 | 72 | 12 | 4800
+  wednesday | "Wednesday" | 15 | 4 | 65 | 11 | 5600
+  thursday  | "Thursday"  | 18 | 5 | 60 | 10 | 6400
+  friday    | "Friday"    | 21 | 5 | 58 | 9  | 6800
+  saturday  | "Saturday"  | 25 | 5 | 55 | 8  | 7200
 }
 
 pub fn Day.next(self) -> Day? { Day.all.get(Int(self) + 1) }
@@ -53,14 +54,29 @@ pub fn Day.arrivals(self, seed: Int) -> List<Arrival> {
     person = Person {
       name,
       looks: rng.below(1_000_000),
-      ticket: Ticket { items: [generate_order(self, edit rng)] },
+      ticket: Ticket { items: [generate_order(self, Food.all, edit rng)] },
       patience: seconds(@patience - 8 + rng.below(17)),
     }
 
     arrivals.push(Arrival { at: arrival_time(index, @customers, edit rng), person })
   }
 
+  // These are drawn last, so they change nothing else that a seed brings.
+  for index in rng.sample(List.filled_by(arrivals.size, index => index), @doubles) {
+    arrivals[index].person = with_second_item(arrivals[index].person, self, edit rng)
+  }
+
   arrivals.sorted_by(arrival => arrival.at)
+}
+
+fn with_second_item(person: Person, day: Day, edit rng: Rng) -> Person {
+  first = person.ticket.items[0]
+  second = generate_order(day, Food.all.filter(food => food != first.food), edit rng)
+  Person {
+    ..person,
+    ticket: Ticket { items: [first, second] },
+    patience: person.patience + seconds(20),
+  }
 }
 
 // A few are at the door when it opens, and the rest come thickest around noon.
@@ -72,10 +88,10 @@ fn arrival_time(index: Int, count: Int, edit rng: Rng) -> Int {
   (share_of_day * F64(closing_time)).to_int_clamped(0, closing_time - 1)
 }
 
-fn generate_order(day: Day, edit rng: Rng) -> Order {
+fn generate_order(day: Day, foods: [Food], edit rng: Rng) -> Order {
   claim is_reasonable(result)
 
-  food = Food.all[rng.below(Food.all.size)]
+  food = foods[rng.below(foods.size)]
   tolerances = match rng.below(if day == :monday { 8 } else { 9 }) {
     0..=2 => [around(100 + 25 * rng.below(4), day), thickness(3 + rng.below(2), 3)]
     3..=5 => [count(4 + rng.below(4), 0), thickness(2 + rng.below(3), 2)]

@@ -18,6 +18,40 @@ test "a seed repeats its day, and another seed doesn't" {
   expect Day.friday.arrivals(1) != Day.friday.arrivals(2)
 }
 
+test "each day has its number of two-item tickets, for two different foods" (seed: u32) {
+  for index, count in [0, 3, 4, 5, 5, 5] {
+    tickets = Day.all[index].arrivals(seed).map(arrival => arrival.person.ticket)
+    expect tickets.count(ticket => Set.of(ticket.items.map(item => item.food)).size == 2) == count
+  }
+}
+
+// A number that depends on the time, the person, their first item and their patience for it.
+fn fingerprint(arrival: Arrival) -> Int {
+  person = arrival.person
+  first = person.ticket.items[0]
+  patience = person.patience - seconds(20) * (person.ticket.items.size - 1)
+  item = (Int(first.food) + 1) * first.tolerances.sum(limit => limit.low + limit.high)
+  (arrival.at + 1) * (person.looks + person.name.bytes.sum(byte => Int(byte)) + patience + item)
+}
+
+test "a seed brings the people, times and first items that it did before there were second ones" {
+  expect Day.all.map(day => List.filled_by(50, seed => day.arrivals(seed).sum(fingerprint)).sum())
+    == [194287010677, 242190565347, 283113552027, 317350044922, 385167165342, 451857098659]
+}
+
+test "a day's second items range over just the same orders as its first" {
+  day = Day.all[each(1..6)]
+  var firsts = Set<Order>(), others = Set<Order>()
+  for seed in 0..1000 {
+    for arrival in day.arrivals(seed) {
+      _ = firsts.add(arrival.person.ticket.items[0])
+      for item in arrival.person.ticket.items[1..] { _ = others.add(item) }
+    }
+  }
+
+  expect firsts == others
+}
+
 test "every order of the week can be filled from every half millimeter of a piece" {
   set_time_limit(120s)
   orders = all_orders()
@@ -43,16 +77,18 @@ test "every order of the week can be filled from every half millimeter of a piec
 // From the shortest that the clamp holds to nearly all of the shortest piece.
 type LayersLeft = Int where 14 <= it <= 178
 
-// This person has just come in, to find their food partly cut and another food on the blade.
+// This person has just come in, to find their foods partly cut and the wrong one on the blade.
 fn shop_for(person: Person, seed: Int, layers_left: LayersLeft) -> Shop {
-  (food, at) = (person.ticket.items[0].food, seconds(30))
+  (foods, at) = (person.ticket.items.map(item => item.food), seconds(30) * person.ticket.items.size)
   var shop = Shop(seed, [Arrival { at, person }])
-  while shop.stock.open_piece(food).remaining_layers() > layers_left {
-    extra = shop.stock.open_piece(food).remaining_layers() - layers_left
-    throw_away(edit shop, food, if extra > 12 { 11 } else { extra })
+  for food in foods {
+    while shop.stock.open_piece(food).remaining_layers() > layers_left {
+      extra = shop.stock.open_piece(food).remaining_layers() - layers_left
+      throw_away(edit shop, food, if extra > 12 { 11 } else { extra })
+    }
   }
 
-  throw_away(edit shop, if food == :ham { :cheese } else { :ham }, 4)
+  throw_away(edit shop, if foods[0] == :ham { :cheese } else { :ham }, 4)
   pass(edit shop, at - shop.now)
   shop
 }
@@ -69,18 +105,20 @@ fn plan(shop: Shop, order: Order) -> List<Thickness>? {
   cuts_for(order, shop.stock.open_piece(order.food), later.open_piece(order.food))
 }
 
-// Plays the plan on the real slicer, and says whether No. 1 bought the parcel.
+// Plays each item's plan on the real slicer, and says whether No. 1 bought the parcels.
 fn is_served(edit shop: Shop) -> Bool {
-  order = copy shop.line.customers[0].person.ticket.items[0]
-  cuts = plan(shop, order) else return false
-  for thickness in cuts {
-    shop.set_dial(thickness)
-    cut(edit shop, order.food, 1)
-    shop.weigh_all(0)
+  for order in shop.line.customers[0].unfilled() {
+    cuts = plan(shop, order) else return false
+    for thickness in cuts {
+      shop.set_dial(thickness)
+      cut(edit shop, order.food, 1)
+      shop.weigh_all(0)
+    }
+
+    shop.wrap(1)
+    pass(edit shop, 25)
   }
 
-  shop.wrap(1)
-  pass(edit shop, 25)
   shop.line.customers[0].status is :served(_)
 }
 

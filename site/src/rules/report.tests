@@ -10,10 +10,19 @@ const thinking_time = 10
 
 type Habit = in_turn | combining
 
+// The next item to cut for someone, which is the food on the blade if they want that.
+fn next_item(shop: Shop, customer: Customer) -> Order? {
+  var items = customer.unfilled()
+  if customer.number == shop.wrapping_for() {
+    items.retain(item => item.fault(shop.stock.scale) is not none)
+  }
+
+  items.first_where(item => item.food == shop.slicer.residue) else items.first()
+}
+
 fn choose(shop: Shop, habit: Habit) -> Customer? {
-  waiting = shop.line.waiting().filter(customer => customer.number != shop.wrapping_for())
-  alike =
-    waiting.first_where(customer => customer.person.ticket.items[0].food == shop.slicer.residue)
+  waiting = shop.line.waiting().filter(customer => next_item(shop, customer) is not none)
+  alike = waiting.first_where(customer => next_item(shop, customer)?.food == shop.slicer.residue)
   if habit == :combining and alike is some(customer) { return customer }
   waiting.first()
 }
@@ -32,7 +41,7 @@ fn plan(order: Order, piece: Piece) -> (Thickness, Run) {
 }
 
 fn fill(edit shop: Shop, customer: Customer) {
-  order = customer.person.ticket.items[0]
+  order = next_item(shop, customer) else customer.person.ticket.items[0]
   while shop.slicer.food != order.food and not shop.can_clamp(order.food) { shop.tick() }
   shop.clamp(order.food)
   (thickness, count) = plan(order, shop.stock.open_piece(order.food))
@@ -141,9 +150,16 @@ test "however a day is played, its receipt agrees with the parcels and the piece
 ) {
   set_time_limit(120s)
   shop = play_whims(day, seed, whims)
-  var bought = List<Slice>()
+  var bought = List<Slice>(), parcel_count = 0
   for customer in shop.line.customers {
-    if customer.status is :served(parcel) { bought.extend(parcel) }
+    if customer.status is :served(parcel) {
+      parcels = [customer.bag, parcel].filter(heap => not heap.is_empty())
+      items = customer.person.ticket.items
+      expect parcels.size == items.size
+      expect items.all(item => parcels.count(heap => item.fault(heap) is none) == 1)
+      bought.extend(customer.bag + parcel)
+      parcel_count += parcels.size
+    }
   }
 
   totals = Totals(shop)
@@ -155,6 +171,6 @@ test "however a day is played, its receipt agrees with the parcels and the piece
   // These are in hundredths of a cent. Each parcel is rounded once, and so is each food's scrap.
   sales = bought.sum(slice => slice.grams * slice.food.price)
   scraps = shop.stock.scraps.sum(scrap => scrap.slice.grams * scrap.slice.food.price / 2)
-  expect (100 * totals.sales - sales).abs() <= 50 * totals.served
+  expect (100 * totals.sales - sales).abs() <= 50 * parcel_count
   expect (100 * totals.scrap_cost - scraps).abs() <= 50 * Food.all.size
 }

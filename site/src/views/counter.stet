@@ -1,9 +1,13 @@
 // The customers in number order, each behind their ticket.
 import ../art/portrait { Portrait }
+import ../art/weighing { LittleParcel }
 import ../crowd
 import ../game
 import ../rules/clock { ticks_per_second }
 import ../rules/line { Customer }
+import ../rules/order { Order }
+import ../rules/piece { weigh }
+import ../rules/ticket { is_bagged }
 import ../words
 import ./wall { Wall }
 
@@ -35,19 +39,18 @@ pub view Counter() {
 }
 
 view Ticket(customer: Customer) {
-  live order = customer.person.ticket.items[0]
-
   <button
-    class="plain ticket {@order.food.name}"
+    class="plain ticket"
     aria-pressed={game.picked?.number == customer.number}
     disabled={not customer.is_waiting()}
     on.click={game.choose(customer.number)}
   >
-    <span class="heading"><b>"No. {customer.number}"</b><b>{@order.food.label}</b></span>
-    for tolerance in @order.tolerances {
-      <span class="tolerance">
-        "{words.measure(tolerance.measure)} " <b>{words.tolerance(tolerance)}</b>
-      </span>
+    <b class="number">"No. {customer.number}"</b>
+    for item in customer.person.ticket.items {
+      <Item
+        item={item}
+        bagged_grams={if is_bagged(item, customer.bag) { weigh(customer.bag) } else { none }}
+      />
     }
     match customer.status {
       :waiting => <Patience customer={customer}/>
@@ -57,6 +60,22 @@ view Ticket(customer: Customer) {
       :walked_out => <span class="stamp">"Walked out"</span>
     }
   </button>
+}
+
+view Item(item: Order, bagged_grams: Int?) {
+  <span class="item {item.food.name}" class.filled={bagged_grams is not none}>
+    <span class="heading">
+      <b>{item.food.label}</b>
+      if bagged_grams is some(grams) {
+        <span class="bagged"><LittleParcel/>{words.grams(grams)}</span>
+      }
+    </span>
+    for tolerance in item.tolerances {
+      <span class="tolerance">
+        "{words.measure(tolerance.measure)} " <b>{words.tolerance(tolerance)}</b>
+      </span>
+    }
+  </span>
 }
 
 view Patience(customer: Customer) {

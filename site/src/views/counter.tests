@@ -1,5 +1,5 @@
 import test_tabs { css, wait }
-import ../playing { cut, open_day, open_shop, wrap }
+import ../playing { cut, open_day, open_shop, wipe_and_cut, wrap }
 import ../rules/day { Day }
 import ../rules/order { Measure, Order, Tolerance }
 import ../rules/samples { all_orders }
@@ -45,11 +45,15 @@ test "all week, each ticket prints its own customer's whole order" with test_tab
     wait(100ms * (arrival.at - now))
     now = arrival.at
     ticket = "#customer-{index + 1} .ticket"
-    order = arrival.person.ticket.items[0]
-    expect tab.texts(css("{ticket} .heading b")).map(text => text.lower_ascii())
-      == ["no. {index + 1}", order.food.name]
-    expect tab.texts(css("{ticket} .tolerance")).map(line => read_tolerance(line))
-      == order.tolerances.map(limit => some(limit))
+    items = arrival.person.ticket.items
+    expect tab.texts(css("{ticket} .number")) == ["No. {index + 1}"]
+    expect tab.texts(css("{ticket} .heading")).map(text => text.lower_ascii())
+      == items.map(item => "{item.food.name}")
+    for item in items {
+      expect tab.texts(css("{ticket} .{item.food.name} .tolerance"))
+          .map(line => read_tolerance(line))
+        == item.tolerances.map(limit => some(limit))
+    }
   }
 }
 
@@ -62,8 +66,13 @@ test "a ticket that asks for a count and a weight is held to both" with test_tab
   )
 
   tab = open_day(:tuesday, seed: 4)
-  expect tab.texts(css("#customer-1 .tolerance")) == ["Slices 4", "Weight 71–89 g"]
-  cut(tab, "ham", cut_count)
+  expect tab.texts(css("#customer-1 .ham .tolerance")) == ["Slices 4", "Weight 71–89 g"]
+
+  // With their cheese in the bag, the ham decides the sale.
+  cut(tab, "cheese", 4)
+  tab.click("Weigh all of tray 1")
+  wrap(tab)
+  wipe_and_cut(tab, "ham", cut_count)
   for _ in 0..weighed_count { tab.click("Weigh 1 from tray 1") }
   expect tab.texts(css(".unmet")).join(", ") == unmet
   wrap(tab)
@@ -108,4 +117,13 @@ test "someone who was passed over pays for their parcel and no more" with test_t
   // That's 157 g at $3.20.
   expect tab.texts(css("#customer-1 .stamp")) == ["+$5.02"]
   expect tab.texts(css("#customer-1 .remark")) == ["About time."]
+}
+
+test "seed 6 opens Tuesday as it always has, and the same three want two items" with test_tabs {
+  tab = open_day(:tuesday, seed: 6)
+  expect tab.texts(css(".shelf .weight")) == ["1,025 g", "846 g", "698 g"]
+  expect tab.texts(css(".ticket"))[0] == "No. 1 Bacon Cut 2 mm Slices 5–6 68 s"
+  tickets = Day.tuesday.arrivals(6 * 6 + 1).map(arrival => arrival.person.ticket)
+  expect tickets.map(ticket => ticket.items.size) == [1, 1, 1, 1, 2, 2, 1, 1, 1, 2, 1, 1, 1]
+  expect tickets.filter_map(ticket => ticket.items.get(1)?.food) == [:bacon, :cheese, :cheese]
 }
