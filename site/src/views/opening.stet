@@ -45,6 +45,13 @@ pub view Opening() {
         }
       </div>
       <p>"{outlook(game.day)} Take {words.money(game.day.goal)} for three stars."</p>
+      if game.day == :tuesday {
+        <p>
+          <b>"Some want two foods. "</b>
+          "Wrap each by itself. The first waits in their bag, and the second makes the sale. "
+          "If they walk out, the bag is scrapped."
+        </p>
+      }
       <button class="call" autofocus on.click={game.open()}>"Open the shop"</button>
     </div>
   </div>
