@@ -1,6 +1,6 @@
 // These need a real browser's layout.
-import test_tabs { css, open_tab }
-import ./playing { open_shop }
+import test_tabs { css, open_tab, wait }
+import ./playing { open_day, open_shop }
 
 with test_tabs
 
@@ -30,4 +30,17 @@ test "a click on either side of a dial's mark sets that mark" {
       expect tab.texts(css(".marks .set")) == [mark]
     }
   }
+}
+
+test "a long line scrolls sideways, and never hides the prices" {
+  set_time_limit(120s)
+  tab = open_day(:saturday, seed: 6)
+  tab.resize(1366, 768)
+  tab.set_frame_rate(2)
+  wait(40s)
+  line = css(".counter ol")
+  expect tab.count(css(".ticket")) > 7 and tab.overflows_horizontally(line)
+  expect not tab.bounding_box(line).overlaps(tab.bounding_box(css(".slate")))
+  seventh = tab.bounding_box(css("#customer-7 .ticket"))
+  expect seventh.x + seventh.width <= tab.bounding_box(line).width
 }

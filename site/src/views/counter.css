@@ -25,7 +25,7 @@ ol {
   position: relative;
   display: flex;
   height: 17.9rem;
-  margin: 0;
+  margin: 0 12.2rem 0 0;  /* This keeps the line clear of the prices. */
   padding: 0 0.5rem;
   overflow: auto hidden;
   outline: 0;
@@ -109,7 +109,7 @@ li.leaving { animation: leave 0.45s 1.55s ease-in forwards }
 @keyframes pop { from { opacity: 0; scale: 1.3 } }
 
 @media (width < 900px) {
-  ol { height: 15.3rem }
+  ol { height: 15.3rem; margin: 0 }
   .person { height: 4.2rem; margin-top: 1.45rem }
   .remark { top: 0.1rem }
 }

@@ -1,4 +1,4 @@
-.wall { position: absolute; top: 0; right: 1rem; width: 35rem; height: 8.75rem }
+.wall { position: absolute; top: 0; right: 0.2rem; width: 25rem; height: 17.9rem }
 
 .cord { fill: none; stroke: #cdb68c; stroke-width: 2 }
 .salami { fill: #9b4636 }
