@@ -88,7 +88,8 @@
 
 @media (width < 900px) {
   :root { font-size: clamp(13px, 2.1vw, 16px) }
-  .bench { grid-template-columns: minmax(0, 1fr); gap: 0.5rem; padding: 0.5rem }
+  .bench { grid-template-columns: minmax(0, 1fr); gap: 0.4rem; padding: 0.4rem 0.5rem }
+  .panel { gap: 0.35rem; padding-block: 0.4rem 0.5rem }
   .bench > * { max-height: none }
   .advice { height: 2.4rem; font-size: 0.95rem }
 }

@@ -1,6 +1,6 @@
 // These need a real browser's layout.
-import test_tabs { css, open_tab, wait }
-import ./playing { open_day, open_shop }
+import test_tabs { BrowserTab, css, open_tab, wait }
+import ./playing { open_day, open_shop, wait_for_closing, wipe_and_cut }
 
 with test_tabs
 
@@ -43,4 +43,59 @@ test "a long line scrolls sideways, and never hides the prices" {
   expect not tab.bounding_box(line).overlaps(tab.bounding_box(css(".slate")))
   seventh = tab.bounding_box(css("#customer-7 .ticket"))
   expect seventh.x + seventh.width <= tab.bounding_box(line).width
+}
+
+// Checks a laptop and a phone.
+fn expect_on_screen(tab: BrowserTab, target: Str) {
+  for (width, height) in [(1366, 768), (390, 800)] {
+    tab.resize(width, height)
+    boxes = tab.bounding_boxes(target)
+    top = tab.bounding_box(css(".sign")).y
+    expect top == 0.0 and not boxes.is_empty()
+    expect boxes.filter(box => box.y < 0.0 or box.y + box.height > F64(height)) == []
+  }
+}
+
+test "every opening screen shows whole, without scrolling down" {
+  set_time_limit(120s)
+  tab = open_tab("/?seed=6")
+  tab.resize(390, 800)
+  for day in tab.texts(css(".days b")) {
+    tab.click(day)
+    expect_on_screen(tab, css(".opening, button"))
+  }
+}
+
+test "every control shows without scrolling down, at a full bench, on a break and at closing" {
+  set_time_limit(120s)
+  tab = open_day(:saturday, seed: 6)
+  tab.resize(390, 800)
+  tab.set_frame_rate(2)
+  tab.type("Dial", "5")
+  for food in ["ham", "bacon", "cheese"] { wipe_and_cut(tab, food, 12) }
+  tab.click("Weigh 1 from tray 2")
+  tab.click("Cut 12")
+  expect_on_screen(tab, css(".bench, button, input"))
+  tab.click("Pause")
+  expect_on_screen(tab, css(".pause button"))
+  tab.click("Back to work")
+  wait_for_closing(tab)
+  expect_on_screen(tab, css(".summary button"))
+}
+
+test "a two-item ticket has room for all its lines" {
+  set_time_limit(120s)
+  tab = open_day(:tuesday, seed: 29494)
+  wipe_and_cut(tab, "bacon", 6)
+  for key in ["a", "n", "f"] { tab.press(key) }
+  wait(3s)
+  expect tab.texts(css(".bagged")) == ["114 g"]
+  for (width, height) in [(1366, 768), (390, 800)] {
+    tab.resize(width, height)
+    ticket = tab.bounding_box(css("#customer-2 .ticket"))
+    line = tab.bounding_box(css(".counter ol"))
+    expect ticket.y + ticket.height <= line.y + line.height
+    expect not tab.overflows_horizontally(css("#customer-2 .ticket"))
+    expect tab.bounding_boxes(css("#customer-2 .tolerance")).count(row => row.height >= 15.0) == 4
+  }
 }

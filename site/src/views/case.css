@@ -30,6 +30,7 @@ small { color: var(--faded); font-size: 0.8rem; text-align: center }
 @media (width < 900px) {
   .case { grid-template-columns: repeat(3, 1fr) }
   .shelf { padding: 0.3rem 0.4rem }
+  .picture { min-height: 2rem }
   strong { font-size: 0.95rem }
   .weight, small { font-size: 0.72rem }
 }

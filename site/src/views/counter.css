@@ -114,7 +114,7 @@ li.leaving { animation: leave 0.45s 1.55s ease-in forwards }
   .remark { top: 0.1rem }
 }
 
-/* A phone has to scroll to reach the scale, so the tickets go along. */
+/* A short screen has to scroll to reach the scale, so the tickets go along. */
 @media (width < 900px) and (height > 560px) {
   .counter { position: sticky; top: 0; z-index: 1 }
 }

@@ -21,6 +21,6 @@ button:enabled:hover { filter: brightness(1.08) }
 @media (width < 900px) {
   .scale { grid-template: auto 1fr auto / 2fr 3fr }
   header, .buttons { grid-column: 1 / -1 }
-  .picture { min-height: 5.5rem }
+  .picture { min-height: 4.5rem }
   .checks { align-self: center; font-size: 0.85rem }
 }

@@ -29,6 +29,9 @@ button { min-width: 0; height: 2.4rem; padding: 0; font-size: 1rem; font-weight:
 .stop { border: 0; background: var(--red); color: #fff }
 
 @media (width < 560px) {
+  .panel.station { grid-template: 1fr auto auto / minmax(0, 1fr) minmax(0, 1fr) }
+  .panel.station > header { flex-direction: column; gap: 0.1rem; justify-content: center; line-height: 1.2; white-space: normal }
+  .control { grid-column: 1 / -1 }
   .keypad { grid-template-columns: repeat(6, 1fr) }
-  .picture { min-height: 7.5rem }
+  .picture { min-height: 4.8rem }
 }

@@ -4,7 +4,7 @@
   display: grid;
   grid-template: auto 1fr auto / minmax(0, 1fr);
   gap: 0.15rem;
-  min-height: 7.2rem;
+  min-height: 6.6rem;
   padding: 0.3rem 0.4rem 0.4rem;
   border: 3px solid #aab4b9;
   border-radius: 0.7rem;
@@ -24,6 +24,8 @@ button:enabled:hover { background: #ffefc7 }
 
 @media (width < 900px) {
   .trays { grid-template-columns: repeat(3, 1fr) }
+  .tray { padding-block: 0.15rem 0.25rem }
+  .contents { line-height: 1.1 }
   .buttons { grid-template-columns: 6fr 3fr 2.6fr; gap: 0.15rem }
   button, .contents { font-size: 0.75rem }
 }
