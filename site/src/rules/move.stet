@@ -30,8 +30,10 @@ spec fn Move.has_taken_effect(self, shop: Shop, earlier: Shop) -> Bool {
 }
 
 pub fn Move.make(self, edit shop: Shop) {
-  // No move makes, changes or sells a slice, or affects a customer. All of that takes time.
+  // No move makes, changes or sells a slice, or affects a bag or a customer. All of that takes
+  // time.
   claim shop.stock.has_same_slices(old shop.stock)
+    and identical(shop.stock.bags, old shop.stock.bags)
     and identical(shop.stock.sold, old shop.stock.sold)
   claim identical(shop.line, old shop.line) and shop.now == old shop.now
   claim shop.stock.only_scrapped_as(:binned, old shop.stock)

@@ -485,19 +485,29 @@ fn Shop.keep_customers_waiting(edit self) {
   }
 }
 
-fn scrap_bags_left_behind(edit stock: Stock, line: Line) {
-  claim stock.has_only_lost_bags(old stock)
-  claim every number: Int {
-    if line.is_waiting(number) {
-      identical(stock.bags.get(number), (old stock).bags.get(number))
-    } else {
-      not stock.bags.has(number)
-        and every slice in (old stock).bag(number) { stock.has_scrapped(slice, :left_behind) }
-    }
+// This number's bag is as it was if they're waiting, and otherwise all of it is in the scraps.
+spec fn is_bag_settled(number: Int, line: Line, stock: Stock, earlier: Stock) -> Bool {
+  if line.is_waiting(number) {
+    return identical(stock.bags.get(number), earlier.bags.get(number))
   }
 
-  for number in stock.bags.keys() {
-    if not line.is_waiting(number) { stock.scrap_bag(number) }
+  not stock.bags.has(number)
+    and every slice in earlier.bag(number) { stock.has_scrapped(slice, :left_behind) }
+}
+
+fn scrap_bags_left_behind(edit stock: Stock, line: Line) {
+  claim stock.has_only_lost_bags(old stock)
+  claim every number: Int { is_bag_settled(number, line, stock, old stock) }
+
+  owners = stock.bags.keys()
+  for at, owner in owners {
+    invariant every number: Int {
+      is_bag_settled(number, line, stock, old stock)
+        or (owners[at..].has(number)
+          and identical(stock.bags.get(number), (old stock).bags.get(number)))
+    }
+
+    if not line.is_waiting(owner) { stock.scrap_bag(owner) }
   }
 }
 

@@ -299,7 +299,7 @@ pub fn Stock.scrap_bag(edit self, number: Int) {
   claim every slice in old @bag(number) { @has_scrapped(slice, :left_behind) }
 
   bag = @bags.swap_remove(number) else return
-  for slice in bag { @scraps.push(Scrap { slice, reason: :left_behind }) }
+  @scraps.append(bag.map(slice => Scrap { slice, reason: :left_behind }))
 }
 
 pub fn Stock.scrap_scale(edit self, reason: Waste) {
