@@ -7,16 +7,22 @@ import ./order { Order, Tolerance }
 import ./slicer { longest_run, thickest, thinnest }
 import ./ticket { Ticket }
 
-// `doubles` is how many of the customers want two items. Patience is in seconds, `leeway` is how
-// far off a weight may be in percent, and `goal` is the takings in cents that earn three stars.
-pub table Day | label: Str | customers: Int | doubles: Int | patience: Int | leeway: Int
-    | goal: Int {
-  monday    | "Monday"    | 11 | 0 | 85 | 14 | 4000
-  tuesday   | "Tuesday"   | 13 | 3 | 72 | 12 | 4800
-  wednesday | "Wednesday" | 15 | 4 | 65 | 11 | 5600
-  thursday  | "Thursday"  | 18 | 5 | 60 | 10 | 6400
-  friday    | "Friday"    | 21 | 5 | 58 | 9  | 6800
-  saturday  | "Saturday"  | 25 | 5 | 55 | 8  | 7200
+// Patience is in seconds, `leeway` is how far off a weight may be in percent, and `goal` is the
+// takings in cents that earn three stars.
+pub table Day | label: Str  | customers: Int | patience: Int | leeway: Int | goal: Int {
+  monday      | "Monday"    | 11             | 85            | 14          | 4000
+  tuesday     | "Tuesday"   | 13             | 72            | 12          | 4800
+  wednesday   | "Wednesday" | 15             | 65            | 11          | 5600
+  thursday    | "Thursday"  | 18             | 60            | 10          | 6400
+  friday      | "Friday"    | 21             | 58            | 9           | 6800
+  saturday    | "Saturday"  | 25             | 55            | 8           | 7200
+}
+
+table two_item_tickets(day: Day) -> Int {
+  :monday    => 0
+  :tuesday   => 3
+  :wednesday => 4
+  else       => 5
 }
 
 pub fn Day.next(self) -> Day? { Day.all.get(Int(self) + 1) }
@@ -62,7 +68,7 @@ pub fn Day.arrivals(self, seed: Int) -> List<Arrival> {
   }
 
   // These are drawn last, so they change nothing else that a seed brings.
-  for index in rng.sample(List.filled_by(arrivals.size, index => index), @doubles) {
+  for index in rng.sample(List.filled_by(arrivals.size, index => index), two_item_tickets(self)) {
     arrivals[index].person = with_second_item(arrivals[index].person, self, edit rng)
   }
 
