@@ -17,6 +17,7 @@ been tried in Chromium.
 2. **Set the dial,** and press how many slices to cut. The slicer runs while you do something else.
 3. **Weigh** slices from the trays until they fit the lit ticket, and **wrap** them.
 4. To serve someone out of turn, click their ticket first.
+5. From Tuesday, some tickets have two foods. Wrap each by itself. The first waits in a **bag.**
 
 Pause lists the keys. The browser remembers your best takings for each day. Add `?seed=7` to the
 address to get the same customers and pieces as a friend. A seed is a whole number from 0 to
@@ -29,19 +30,25 @@ address to get the same customers and pieces as a friend. A seed is a whole numb
 The first three are the brief's. Each proof covers the calls that return, so none rules out a panic.
 
 - **Every gram is accounted for** (`rules/stock.stet`, `rules/report.stet`). A piece's slices on the
-  trays, on the scale and sold, its scraps and what remains of it always add up to its starting
-  weight in whole grams. Closing clears the bench, and then each row of the closing table adds up.
-  The receipt's sales and scraps together weigh all that was cut.
-- **The order decides** (`rules/order.stet`, `rules/shop.stet`). When a wrap ends, the parcel is
-  bought exactly when it isn't empty, is all the right food, and is within each of the order's
-  tolerances, ends included. The reason for a refusal is always true. That a ticket prints those
-  tolerances, and the wording of a complaint, are only tested.
-- **Only those passed over take offense** (`rules/line.stet`, `rules/shop.stet`). A sale offends
-  everyone who's still waiting with an earlier number, and nobody else. A refusal, a long wait or an
-  arrival neither adds a grudge nor clears one. What the offended say is only tested.
+  trays, on the scale, in bags and sold, its scraps and what remains of it always add up to its
+  starting weight in whole grams. Closing leaves no bag and clears the bench, and then each row of
+  the closing table adds up. The receipt's sales and scraps together weigh all that was cut.
+- **The ticket decides** (`rules/order.stet`, `rules/ticket.stet`, `rules/shop.stet`). When a wrap
+  ends, the parcel is accepted exactly when it isn't empty, is all the food of an unfilled item, and
+  is within each of that item's tolerances, ends included. The reason for a refusal is always true.
+  That a ticket prints those tolerances, and the wording of a complaint, are only tested.
+- **Only those passed over take offense** (`rules/line.stet`, `rules/shop.stet`). A completed sale
+  offends everyone who's still waiting with an earlier number, once, and nobody else. Bagging, a
+  refusal, a long wait or an arrival neither adds a grudge nor clears one. What the offended say is
+  only tested.
+- **A ticket is sold whole or not at all** (`rules/line.stet`, `rules/shop.stet`). A buyer leaves
+  with exactly one fitting parcel for each item, and is served as soon as the last is wrapped.
 - **A buyer gets what was weighed** (`rules/shop.stet`, `rules/move.stet`). Nothing changes a parcel
-  during its wrap, the buyer gets the slices that were on the scale, and the slices that count as
-  sold are exactly those in customers' parcels. All of a refused parcel becomes scraps.
+  during its wrap, the customer gets the slices that were on the scale, and the slices that count as
+  sold are exactly those in buyers' parcels. All of a refused parcel becomes scraps.
+- **A bag keeps** (`rules/shop.stet`, `rules/move.stet`). No move, refusal or wait changes it, unless
+  its owner walks out. All of it then becomes scraps on that tick, as left behind. The weight that
+  the receipt lists for that is only tested.
 - **The slicer runs while you wrap** (`rules/move.stet`, `rules/shop.stet`). An idle slicer takes any
   setting of the dial, and any piece unless you're wrapping. Given a clamped piece, a run and a tray,
   it cuts a slice every 0.8 seconds, as thick as the dial says. With free hands and something on the
@@ -57,10 +64,11 @@ The first three are the brief's. Each proof covers the calls that return, so non
 - **Changing foods means wiping the blade** (`rules/slicer.stet`, `rules/shop.stet`). Each slice
   smears it, a wipe takes four seconds, and no food is cut while another is on it. Any two slices of
   different foods were cut at least five seconds apart.
-- **Only buyers pay** (`rules/line.stet`). They pay for their parcel's weight to the nearest cent,
-  and tip from 0 to 40% of that by the patience that they have left. Someone who was passed over
-  never tips, and a walkout pays nothing. The day's tips are at most 40% of its sales. The receipt's
-  exact totals and the stars are only tested.
+- **Only buyers pay** (`rules/line.stet`). They pay for each parcel's weight at its own food's price,
+  to the nearest cent, and tip from 0 to 40% of the sum by the patience that they have left. Someone
+  who was passed over never tips, and someone who's waiting or has walked out pays nothing, bag or no
+  bag. The day's tips are at most 40% of its sales. The receipt's exact totals and the stars are only
+  tested.
 - **An order's thickness is on the dial, and its count is on the keypad** (`rules/day.stet`).
   Everyone is due before the door shuts. That an order's weight can be hit is only tested.
 
@@ -76,14 +84,18 @@ many different weights as there are slices, and any four 6 mm slices in a row mu
   Saturday's crowd by combining orders. Other days are played at random, and their receipts checked.
   One Monday is played on the page, for three stars.
 - **That a seed brings the same customers and pieces,** whichever food runs out first.
-- **That the advice is sound.** On generated benches, what it says to cut, weigh or wrap can end in a
-  sale. It takes the coming slices to weigh what the next one does.
+- **Who asks for two foods:** how many each day, their second items and their extra patience, and
+  that the people, times and first items are the ones that a seed brought before there were two.
+- **That the advice is sound.** On generated benches, what it says to cut, weigh or wrap can fill the
+  item. It takes the coming slices to weigh what the next one does. Examples test which item it and
+  the checklist go by.
 - **That orders can be filled.** All 237 orders of the week are filled from every half millimeter of
   132 pieces, going on to the piece that really comes next, with no slice to spare. Each is also
   served on the slicer at six places along a piece, within the shortest patience. These tests know
   every weight, may turn the dial once, and have only one customer at a time.
 - **All that the page shows,** and that its controls make the right moves. Every tolerance that can
-  be printed is read back, and so is every ticket on the page through one week.
+  be printed is read back, and so is every ticket on the page through one week. Chromium checks
+  that the controls fit the two screens, with its own fonts.
 
 No test listens to the sounds or watches the animations.
 
@@ -105,7 +117,8 @@ No test listens to the sounds or watches the animations.
   checklist and the advice take the one whose food is on the scale, else the one that's clamped, else
   the first. If both foods are on the scale, they take the one that was put there first.
 - At 1366 × 768 and 390 × 800, the tickets are readable and every control shows without scrolling
-  down. The line scrolls sideways, and never hides the prices.
+  down. The line scrolls sideways, and stops short of the prices, which a phone doesn't show. At
+  closing time, the list of visitors and the table of grams may run below the screen.
 
 ### Where the brief was silent
 
