@@ -18,6 +18,7 @@ been tried in Chromium.
 3. **Weigh** slices from the trays until they fit the lit ticket, and **wrap** them.
 4. To serve someone out of turn, click their ticket first.
 5. From Tuesday, some tickets have two foods. Wrap each by itself. The first waits in a **bag.**
+6. To keep someone sweet, light their ticket and give them a **taste** from the scale.
 
 Pause lists the keys. The browser remembers your best takings for each day. Add `?seed=7` to the
 address to get the same customers and pieces as a friend. A seed is a whole number from 0 to
@@ -120,14 +121,31 @@ No test listens to the sounds or watches the animations.
   down. The line scrolls sideways, and stops short of the prices, which a phone doesn't show. At
   closing time, the list of visitors and the table of grams may run below the screen.
 
+### A slice to taste
+
+- Taste, or T, gives the scale's top slice to the customer whose ticket is lit, whatever it is and
+  whatever they ordered. They say something about it, and gain ten seconds of patience. It takes no
+  time, and works during a wipe or a clamp.
+- Each customer gets one, and their ticket then says "Tasted". The button is disabled, and T does
+  nothing, when the scale is empty, nobody is waiting or the lit customer has had theirs.
+- It's free, fills no item, offends nobody and clears no grudge. The slice counts as scraps at the
+  usual cost, which the receipt lists as "Tastes".
+
+In two places the ticket for tastes met an older rule, which was kept. The owner may want to look:
+
+- **There's no taste during a wrap,** though a taste needs no free hands. The slices on the scale are
+  then a parcel, and nothing changes a parcel during its wrap.
+- **A tip still stops at 40%.** An early taste gives all ten seconds, even if that's more patience than
+  the customer came with. Until they're back under that, their bar is full and they tip 40%.
+
 ### Where the brief was silent
 
 - Being passed over costs eight seconds of patience each time, and the whole tip.
 - Customers pay by weight, and tip up to 40% by the patience that they have left. Scraps cost half
   their price. Takings are sales and tips, less scraps.
 - Scraps are refused parcels, the heel of each finished piece, slices left on a tray 25 seconds
-  after they were cut, whatever you throw away, bags that are left behind, and whatever is on the
-  bench at closing.
+  after they were cut, whatever you throw away, tastes, bags that are left behind, and whatever is
+  on the bench at closing.
 - Neighboring slices may tie, since they're weighed in whole grams.
 - Slices keep on the scale, but one that's put back after its 25 seconds is scrapped at once.
 - Only a fallen slice dirties the blade, so clamping the wrong food on a clean one costs no wipe.
