@@ -8,7 +8,10 @@ import ./ticket { Ticket, is_bagged }
 // The patience that someone loses each time they're passed over.
 pub const offense = seconds(8)
 
-// Someone who's served the moment they arrive tips this percentage.
+// The patience that someone gains from a taste.
+const taste_patience = seconds(10)
+
+// Someone who's served the moment they arrive tips this percentage, and nobody tips more.
 const top_tip_percent = 40
 
 pub data Person { name: Text, looks: Int, ticket: Ticket, patience: Int }
@@ -23,9 +26,10 @@ pub type Customer {
   pub readonly status: Status = :waiting,
   pub readonly bag: List<Slice> = [],
   pub readonly passed_over_by: List<Int> = [],
+  pub readonly has_tasted: Bool = false,
 }
-  // Nobody has more patience than they came with, or walks out with any left.
-  claim @patience_left <= @person.patience
+  // Only a taste gives anyone more patience than they came with. Nobody walks out with any left.
+  claim @patience_left <= @person.patience + Int(@has_tasted) * seconds(10)
   claim if @status is :walked_out { @patience_left <= 0 }
   // A ticket is sold whole or not at all.
   claim if @status is :served(parcel) { @person.ticket.is_filled_by(@bag, parcel) }
@@ -82,8 +86,10 @@ fn price(parcel: [Slice]) -> Int {
 // A tip shrinks with the wait, and someone who has taken offense leaves none.
 pub fn Customer.cents_tipped(self) -> Int {
   spec is_pleased = @status is :served(_) and @passed_over_by.size == 0 and @patience_left > 0
-  claim if is_pleased {
+  claim if is_pleased and @patience_left <= @person.patience {
     result == @cents_paid() * 40 * @patience_left / (100 * @person.patience)
+  } else if is_pleased {
+    result == @cents_paid() * 40 / 100
   } else {
     result == 0
   }
@@ -92,6 +98,9 @@ pub fn Customer.cents_tipped(self) -> Int {
   claim 0 <= 100 * result <= 40 * @cents_paid()
 
   if @is_offended() or @patience_left <= 0 { return 0 }
+
+  // An early taste leaves someone with more patience than they came with.
+  if @patience_left > @person.patience { return @cents_paid() * top_tip_percent / 100 }
   @cents_paid() * top_tip_percent * @patience_left / (100 * @person.patience)
 }
 
@@ -104,13 +113,14 @@ pub type Line { pub readonly customers: List<Customer> }
     }
   }
   // Nobody loses their place or has their order changed, and whoever has left is never touched.
-  // Nothing goes into or out of a filled bag, unless its owner walks out.
+  // Nothing goes into or out of a filled bag, unless its owner walks out. No taste is forgotten.
   claim every method { @carries_on(old self) }
 
 pub spec fn Line.carries_on(self, earlier: Line) -> Bool {
   @customers.size >= earlier.customers.size and every i, was in earlier.customers {
     identical(@customers[i].person, was.person)
       and (was.status is :waiting or identical(@customers[i], was))
+      and (@customers[i].has_tasted or not was.has_tasted)
       and (was.bag.size == 0
         or identical(@customers[i].bag, was.bag)
         or @customers[i].status is :walked_out)
@@ -145,6 +155,7 @@ pub fn Line.join(edit self, take person: Person) -> Int {
     and newcomer.patience_left == person.patience
     and newcomer.bag.is_empty()
     and newcomer.passed_over_by.is_empty()
+    and not newcomer.has_tasted
   claim every slice: Slice { @copies_bought(slice) == old @copies_bought(slice) }
 
   number = @customers.size + 1
@@ -212,6 +223,32 @@ fn after_sale_to(buyer: Int, customer: Customer) -> Customer {
     patience_left: customer.patience_left - offense,
     passed_over_by: customer.passed_over_by + [buyer],
   }
+}
+
+pub fn Line.can_taste(self, number: Int) -> Bool {
+  @is_waiting(number) and not @customers[number - 1].has_tasted
+}
+
+// This number has had their taste and gained ten seconds, and nothing else has changed for anyone.
+pub spec fn Line.has_treated_only(self, number: Int, earlier: Line) -> Bool {
+  @customers.size == earlier.customers.size and every i, was in earlier.customers {
+    if was.number == number {
+      patience_left = @customers[i].patience_left
+      patience_left == was.patience_left + seconds(10)
+        and identical(@customers[i], Customer { ..was, patience_left, has_tasted: true })
+    } else {
+      identical(@customers[i], was)
+    }
+  }
+}
+
+pub fn Line.give_taste(edit self, number: Int) {
+  // Nobody has a second taste.
+  proved require @can_taste(number)
+  claim @has_treated_only(number, old self)
+
+  @customers[number - 1].has_tasted = true
+  @customers[number - 1].patience_left += taste_patience
 }
 
 // Lets one tick go by. Whoever is `attended` can see their parcel being wrapped, so they stay.

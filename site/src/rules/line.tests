@@ -50,3 +50,21 @@ test "a tip shrinks with the wait, and the offended leave none" {
   line.sell(1)
   expect line.customers.map(c => (c.cents_paid(), c.cents_tipped())) == [(280, 0), (280, 56)]
 }
+
+test "a taste adds ten seconds for one customer, who can't have another" {
+  var line = line_of([1, 600, 600, 600])
+  line.wait(none)
+  line.give_taste(3)
+  expect line.customers.map(customer => customer.patience_left) == [0, 599, 699, 599]
+  expect [0, 1, 2, 3, 4, 5].filter(number => line.can_taste(number)) == [2, 4]
+  expect line.grudges() == [[], [], [], []]
+}
+
+test "a taste counts toward the tip, which still stops at 40%" {
+  (waited, tip) = each((0, 112), (99, 112), (100, 112), (101, 111), (250, 28))
+  var line = line_of([200])
+  line.give_taste(1)
+  for _ in 0..waited { line.wait(none) }
+  line.sell(1)
+  expect line.customers.map(c => (c.cents_paid(), c.cents_tipped())) == [(280, tip)]
+}
