@@ -14,6 +14,7 @@ pub type Move =
   | put_back
   | bin_scale
   | wrap(number: Int)
+  | give_taste(number: Int)
 
 // The slicer's controls answer and a wrap begins, unless something is in the way.
 spec fn Move.has_taken_effect(self, shop: Shop, earlier: Shop) -> Bool {
@@ -29,14 +30,20 @@ spec fn Move.has_taken_effect(self, shop: Shop, earlier: Shop) -> Bool {
   }
 }
 
+// Who gets a taste by this move. It has to be their first, and can't come out of a wrap.
+spec fn Move.taster(self, shop: Shop) -> Int? {
+  :give_taste(number) = self else return none
+  if shop.stock.scale.size == 0 or shop.chore is some(:wrapping(_)) { return none }
+  if not shop.line.is_waiting(number) or shop.line.customers[number - 1].has_tasted { return none }
+  number
+}
+
 pub fn Move.make(self, edit shop: Shop) {
-  // No move makes, changes or sells a slice, or affects a bag or a customer. All of that takes
-  // time.
+  // No move makes, changes or sells a slice, or affects a bag. All of that takes time.
   claim shop.stock.has_same_slices(old shop.stock)
     and identical(shop.stock.bags, old shop.stock.bags)
     and identical(shop.stock.sold, old shop.stock.sold)
-  claim identical(shop.line, old shop.line) and shop.now == old shop.now
-  claim shop.stock.only_scrapped_as(:binned, old shop.stock)
+  claim shop.now == old shop.now
   claim if old shop.stock.is_bench_clear() { shop.stock.is_bench_clear() }
 
   // No move cleans the blade, or cuts a wipe short.
@@ -54,8 +61,21 @@ pub fn Move.make(self, edit shop: Shop) {
 
   claim @has_taken_effect(shop, old shop)
 
-  // Food is thrown away only on purpose.
-  claim self is :bin_tray(_) | :bin_scale or identical(shop.stock.scraps, old shop.stock.scraps)
+  // A taste takes one slice, affects one customer, and holds up neither your hands nor the slicer.
+  claim if @taster(old shop) is some(number) {
+    shop.stock.has_only_given_a_taste(old shop.stock)
+      and shop.line.has_treated_only(number, old shop.line)
+      and shop.slicer == old shop.slicer
+      and shop.chore == old shop.chore
+      and shop.chore_began == old shop.chore_began
+  }
+
+  // Otherwise no customer is affected, and food is thrown away only on purpose.
+  claim if @taster(old shop) is none {
+    identical(shop.line, old shop.line)
+      and shop.stock.only_scrapped_as(:binned, old shop.stock)
+      and (self is :bin_tray(_) | :bin_scale or identical(shop.stock.scraps, old shop.stock.scraps))
+  }
 
   match self {
     :clamp(food) => shop.clamp(food)
@@ -67,5 +87,6 @@ pub fn Move.make(self, edit shop: Shop) {
     :put_back => shop.put_back()
     :bin_scale => shop.bin_scale()
     :wrap(number) => shop.wrap(number)
+    :give_taste(number) => shop.give_taste(number)
   }
 }

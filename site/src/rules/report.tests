@@ -118,8 +118,16 @@ test "the till adds up a tipper, someone passed over, a walkout and scraps of ea
 }
 
 // A player who mixes real work, for any ticket, with presses that make no sense.
-type Whim = press(Move) | idle(ticks: u8) | fill(choice: u8)
+type Whim = press(Move) | idle(ticks: u8) | fill(choice: u8) | treat(choice: u8)
 type Whims = List<Whim> where it.size <= 30
+
+fn treat(edit shop: Shop, customer: Customer) {
+  if shop.slicer.food is none { shop.clamp(:ham) }
+  shop.run(1)
+  pass(edit shop, 2 * thinking_time)
+  shop.weigh_one(0)
+  shop.give_taste(customer.number)
+}
 
 fn play_whims(day: Day, seed: Int, whims: [Whim]) -> Shop {
   var shop = Shop(seed, day.arrivals(seed))
@@ -132,6 +140,9 @@ fn play_whims(day: Day, seed: Int, whims: [Whim]) -> Shop {
         :idle(ticks) => pass(edit shop, ticks)
         :fill(choice) => if not waiting.is_empty() {
           fill(edit shop, waiting[choice % waiting.size])
+        }
+        :treat(choice) => if not waiting.is_empty() {
+          treat(edit shop, waiting[choice % waiting.size])
         }
       }
     }
@@ -164,6 +175,8 @@ test "however a day is played, its receipt agrees with the parcels and the piece
 
   totals = Totals(shop)
   expect in_cutting_order(bought) == in_cutting_order(shop.stock.sold)
+  expect shop.stock.scraps.count(scrap => scrap.reason == :tasted)
+    == shop.line.customers.count(customer => customer.has_tasted)
   expect totals.served + totals.walkouts == day.customers
   expect totals.grams_sold + totals.grams_scrapped
     == shop.stock.pieces.sum(piece => piece.starting_grams - piece.remaining_grams)

@@ -210,6 +210,17 @@ pub fn Shop.wrap(edit self, number: Int) {
   @chore_began = @now
 }
 
+// A taste needs no free hands, but can't come out of a parcel that's being wrapped.
+pub fn Shop.can_give_taste(self, number: Int) -> Bool {
+  @is_scale_free() and not @stock.scale.is_empty() and @line.can_taste(number)
+}
+
+pub fn Shop.give_taste(edit self, number: Int) {
+  if not @can_give_taste(number) { return }
+  @stock.give_taste()
+  @line.give_taste(number)
+}
+
 spec fn Shop.has_wrapped_for(self, number: Int, time: Int) -> Bool {
   @chore == :wrapping(number) and time >= @chore_began + 25
 }

@@ -12,6 +12,7 @@ pub table Waste | label: Str {
   dried         | "Dried out"
   refused       | "Refused"
   binned        | "Thrown away"
+  tasted        | "Tastes"
   left_behind   | "Left behind"
   unsold        | "Left at closing"
 }
@@ -300,6 +301,23 @@ pub fn Stock.scrap_bag(edit self, number: Int) {
 
   bag = @bags.swap_remove(number) else return
   @scraps.append(bag.map(slice => Scrap { slice, reason: :left_behind }))
+}
+
+// The scale's top slice has gone into the scraps as a taste, and nothing else has changed.
+pub spec fn Stock.has_only_given_a_taste(self, earlier: Stock) -> Bool {
+  scrap = @scraps.last() else return false
+  scrap.reason == :tasted
+    and identical(@scale + [scrap.slice], earlier.scale[..])
+    and identical(@scraps[..], earlier.scraps + [scrap])
+    and identical(self, Stock { ..earlier, scale: @scale, scraps: @scraps })
+}
+
+pub fn Stock.give_taste(edit self) {
+  proved require not @scale.is_empty()
+  claim @has_same_slices(old self) and @has_only_given_a_taste(old self)
+
+  slice = @scale.pop() else panic("there's nothing to taste")
+  @scraps.push(Scrap { slice, reason: :tasted })
 }
 
 pub fn Stock.scrap_scale(edit self, reason: Waste) {
