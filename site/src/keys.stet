@@ -4,7 +4,7 @@ import ./game
 import ./rules/move { Move }
 import ./rules/slicer { Thickness }
 
-pub type Shortcut = play(Move) | turn_dial(Int) | pick_ticket(Int) | wrap | pause
+pub type Shortcut = play(Move) | turn_dial(Int) | pick_ticket(Int) | taste | wrap | pause
 
 // The help lists these, and describes the digits in one line of its own.
 pub const listed: List<Command<Shortcut>> = [
@@ -23,6 +23,7 @@ pub const listed: List<Command<Shortcut>> = [
   Command { id: :play(:put_back), label: "Put a slice back", keys: "z" },
   Command { id: :pick_ticket(1), label: "Next ticket", keys: "n" },
   Command { id: :pick_ticket(-1), label: "Previous ticket", keys: "shift+n" },
+  Command { id: :taste, label: "Give a taste", keys: "t" },
   Command { id: :wrap, label: "Wrap", keys: "f" },
   Command { id: :pause, label: "Take a break", keys: "p" },
 ]
@@ -39,6 +40,7 @@ pub fn run(shortcut: Shortcut) {
     :turn_dial(step) =>
       game.play(:set_dial(Thickness.of(game.shop.slicer.thickness + step) else return))
     :pick_ticket(step) => pick_ticket(step)
+    :taste => game.play(:give_taste(game.picked?.number else return))
     :wrap => game.play(:wrap(game.customer?.number else return))
     :pause => game.pause()
   }

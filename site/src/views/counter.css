@@ -99,8 +99,10 @@ li.leaving { animation: leave 0.45s 1.55s ease-in forwards }
 .bar { flex: 0 0 5.7rem; height: 0.4rem; overflow: hidden; border-radius: 1rem; background: #e4dbc8 }
 .bar i { display: block; height: 100%; background: currentColor }
 
-.grudge, .stamp { position: absolute; padding: 0 0.4rem; border-radius: 0.25rem; font-weight: 700 }
+.grudge, .tasted, .stamp { position: absolute; padding: 0 0.4rem; border-radius: 0.25rem; font-weight: 700 }
 .grudge { top: -1.15rem; right: 0; background: #8c1613; color: #fff; font-size: 0.75rem; rotate: 4deg }
+.tasted { top: -1.15rem; right: 0; background: var(--good); color: #fff; font-size: 0.75rem }
+.grudge + .tasted { top: -2.3rem; right: -0.2rem; rotate: 4deg }
 .stamp { inset: 2.5rem 0.5rem auto; border: 3px double; background: var(--paper); color: var(--red); font-size: 1.2rem; text-align: center; rotate: -10deg; animation: pop 0.2s ease-out }
 .stamp.paid { color: var(--good) }
 

@@ -86,4 +86,5 @@ view Patience(customer: Customer) {
     "{@left.ceil_div(ticks_per_second)} s"
   </span>
   if customer.is_offended() { <span class="grudge">"Passed over"</span> }
+  if customer.has_tasted { <span class="tasted">"Tasted"</span> }
 }

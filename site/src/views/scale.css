@@ -18,9 +18,16 @@ button:enabled:hover { filter: brightness(1.08) }
 .wrap b { font-size: 1.05rem }
 .wrap small { color: inherit; font-size: 0.75rem; font-weight: 400 }
 
+/* Wrap's warnings need the rest of the row, so Taste goes in the corner by the scale's fan. */
+@media (width >= 900px) {
+  .scale { position: relative }
+  .taste { position: absolute; top: 2.6rem; right: 0.8rem; width: 3.2rem; height: 1.8rem }
+}
+
 @media (width < 900px) {
   .scale { grid-template: auto 1fr auto / 2fr 3fr }
   header, .buttons { grid-column: 1 / -1 }
+  .buttons { grid-template-columns: 3.6rem 3.6rem 2.3rem 1fr }
   .picture { min-height: 4.5rem }
   .checks { align-self: center; font-size: 0.85rem }
 }

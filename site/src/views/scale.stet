@@ -36,6 +36,13 @@ pub view Scale() {
     </ul>
     <div class="buttons">
       <button
+        class="taste"
+        disabled={not (game.picked is some(lit) and game.shop.can_give_taste(lit.number))}
+        on.click={game.play(:give_taste(game.picked?.number else return))}
+      >
+        "Taste"
+      </button>
+      <button
         disabled={not @can_change or game.shop.stock.tray_for_top_slice() is none}
         on.click={game.play(:put_back)}
       >
