@@ -54,6 +54,8 @@ fn remark(customer: Customer, happening: Happening) -> Text? {
     :bought(number) if number == own => thanks[own % thanks.size]
     :bought(number) if customer.passed_over_by.has(number) => "I was before No. {number}!"
     :refused(number, fault) if number == own => "{words.complaint(fault)}!"
+    :tasted(number, _) if number == own and customer.is_offended() => "Tasty, but I was first."
+    :tasted(number, food) if number == own => "Mm, good {food.name}!"
     :walked_out(number) if number == own => farewells[own % farewells.size]
     else => none
   }

@@ -33,6 +33,7 @@ fn tones(happening: Happening) -> List<Tone> {
     :sliced => [Tone { from: 900.0, to: 220.0, length: 0.14, timbre: :buzzy }]
     :clamped => [Tone { from: 240.0, to: 90.0, length: 0.15 }]
     :ran_out | :dried_out => [bell(330.0, 0.0), bell(247.0, 0.15)]
+    :tasted(_, _) => []
   }
 }
 

@@ -1,6 +1,6 @@
 // What the page shows of a taste. rules/tasting.tests has the cases that need an exact tick.
 import test_tabs { BrowserTab, css, wait }
-import ./playing { open_shop, sign, wait_for_closing, wrap }
+import ./playing { cut, open_shop, sign, wait_for_closing, wipe_and_cut, wrap }
 
 with test_tabs
 
@@ -32,6 +32,7 @@ test "the lit customer gets one taste, which shows on their ticket and on the re
   tab.click("Taste")
   expect tab.texts(css("output")) == ["152 g"] and patiences(tab)[..3] == ["58 s", "74 s", "68 s"]
   expect tab.texts(css("#customer-2 .tasted")) == ["Tasted"] and tab.count(css(".tasted")) == 1
+  expect tab.texts(css(".remark")) == ["Mm, good bacon!"]
   expect sign(tab)[2..] == ["18 g", "−$0.29"] and tab.count(css(".grudge")) == 0
   expect_no_taste(tab)
 
@@ -67,6 +68,7 @@ test "a ticket can say both Passed over and Tasted, and an empty scale has no ta
     "No. 1 Bacon Weight 151–199 g Cut 1.5–3 mm 50 s Passed over Tasted",
     "No. 2 Ham Weight 86–114 g Cut 2–3.5 mm 46 s Passed over",
   ]
+  expect tab.texts(css("#customer-1 .remark")) == ["Tasty, but I was first."]
   light(tab, 2)
   expect_no_taste(tab)
 }
@@ -79,6 +81,16 @@ test "the key and the button both work during a wipe" {
   if each(true, false) { tab.press("t") } else { tab.click("Taste") }
   expect patiences(tab)[2] == "77 s" and tab.texts(css("output")) == ["20 g"]
   expect sign(tab)[2] == "23 g" and tab.is_visible("Wiping the blade…")
+}
+
+test "a taster names the food that was on top, and then falls quiet" {
+  tab = open_shop()
+  cut(tab, "bacon", 1)
+  wipe_and_cut(tab, "cheese", 1)
+  for key in ["a", "s", "n", "t"] { tab.press(key) }
+  expect tab.texts(css("#customer-2 .remark")) == ["Mm, good cheese!"]
+  wait(3500ms)
+  expect tab.count(css(".remark")) == 0 and tab.texts(css("output")) == ["19 g"]
 }
 
 test "there's no taste during a wrap, even for another ticket" {

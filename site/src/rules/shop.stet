@@ -24,6 +24,7 @@ pub type Happening =
   | bagged(number: Int)
   | bought(number: Int)
   | refused(number: Int, fault: Fault)
+  | tasted(number: Int, food: Food)
   | walked_out(number: Int)
   | sliced
   | clamped
@@ -217,8 +218,10 @@ pub fn Shop.can_give_taste(self, number: Int) -> Bool {
 
 pub fn Shop.give_taste(edit self, number: Int) {
   if not @can_give_taste(number) { return }
+  food = @stock.scale[@stock.scale.size - 1].food
   @stock.give_taste()
   @line.give_taste(number)
+  @note(:tasted(number, food))
 }
 
 spec fn Shop.has_wrapped_for(self, number: Int, time: Int) -> Bool {
