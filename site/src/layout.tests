@@ -1,6 +1,6 @@
 // These need a real browser's layout.
 import test_tabs { BrowserTab, css, open_tab, wait }
-import ./playing { open_day, open_shop, wait_for_closing, wipe_and_cut }
+import ./playing { cut, open_day, open_shop, wait_for_closing, wipe_and_cut, wrap }
 
 with test_tabs
 
@@ -98,4 +98,59 @@ test "a two-item ticket has room for all its lines" {
     expect not tab.overflows_horizontally(css("#customer-2 .ticket"))
     expect tab.bounding_boxes(css("#customer-2 .tolerance")).count(row => row.height >= 15.0) == 4
   }
+}
+
+// On this Wednesday, No. 1 gets three 4 mm slices of cheese in their bag, and tastes a fourth.
+fn open_with_bag_and_taste() -> BrowserTab {
+  tab = open_day(:wednesday, seed: 6)
+  tab.resize(390, 800)
+  tab.set_frame_rate(4)
+  tab.type("Dial", "8")
+  cut(tab, "cheese", 3)
+  for key in ["a", "1"] { tab.press(key) }
+  wrap(tab)
+  tab.press("a")
+  tab.click("Taste")
+  tab
+}
+
+test "a ticket has room for two items, a bag, Passed over and Tasted" {
+  set_time_limit(120s)
+  tab = open_with_bag_and_taste()
+
+  // The keys still work, though the button that was clicked last is now disabled.
+  for _ in 0..4 { tab.press("left") }
+  wipe_and_cut(tab, "bacon", 5)
+  for key in ["a", "n", "n"] { tab.press(key) }
+  wrap(tab)
+  labels = css("#customer-1 :is(.remark, .number, .heading, .tasted)")
+  expect tab.texts(labels) == ["I was before No. 3!", "No. 1", "Cheese 118 g", "Ham", "Tasted"]
+  expect_on_screen(tab, css(".bench, button, input, .grudge, .tasted"))
+  for (width, height) in [(1366, 768), (390, 800)] {
+    tab.resize(width, height)
+    tasted = tab.bounding_box(css(".tasted"))
+    expect tab.bounding_boxes(labels).filter(box => box.overlaps(tasted)) == [tasted]
+    expect not tasted.overlaps(tab.bounding_box(css("#customer-1 .grudge")))
+    expect not tab.bounding_box("Taste").overlaps(tab.bounding_box(css("output")))
+  }
+}
+
+test "the buttons show under a receipt that lists every kind of scrap" {
+  set_time_limit(120s)
+  tab = open_with_bag_and_taste()
+  tab.set_frame_rate(2)
+  tab.type("Dial", "12")
+  for _ in 0..2 {
+    tab.click("Cut 12")
+    wait(10s)
+  }
+
+  tab.press("q")
+  wrap(tab)
+  tab.press("q")
+  tab.click("Scrap what's on the scale")
+  tab.press("q")
+  wait_for_closing(tab)
+  expect tab.count(css(".receipt .part")) == 7
+  expect_on_screen(tab, css(".summary button"))
 }

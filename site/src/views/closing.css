@@ -28,7 +28,7 @@ h2 { margin: 0; outline: 0; color: var(--green); font: 700 1.35rem var(--font-he
 dl { display: block; margin: 0.8rem 0 0; padding-top: 0.8rem; border-top: 2px dashed #c9bfaa }
 dl div { display: flex; justify-content: space-between; line-height: 1.65 }
 dt, dd { margin: 0; color: inherit; font: inherit }
-.part { padding: 0 5rem 0 1rem; color: var(--faded); font-size: 0.8rem }
+.part { padding: 0 5rem 0 1rem; color: var(--faded); font-size: 0.8rem; line-height: 1.35 }
 .total { font-size: 1.4rem; font-weight: 700 }
 
 ol { display: grid; grid-template-columns: repeat(auto-fill, minmax(5.2rem, 1fr)); gap: 0.6rem 0.3rem; margin: 0; padding: 0 }

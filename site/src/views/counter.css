@@ -102,7 +102,7 @@ li.leaving { animation: leave 0.45s 1.55s ease-in forwards }
 .grudge, .tasted, .stamp { position: absolute; padding: 0 0.4rem; border-radius: 0.25rem; font-weight: 700 }
 .grudge { top: -1.15rem; right: 0; background: #8c1613; color: #fff; font-size: 0.75rem; rotate: 4deg }
 .tasted { top: -1.15rem; right: 0; background: var(--good); color: #fff; font-size: 0.75rem }
-.grudge + .tasted { top: -2.3rem; right: -0.2rem; rotate: 4deg }
+.grudge + .tasted { top: -2.5rem; right: -0.1rem }
 .stamp { inset: 2.5rem 0.5rem auto; border: 3px double; background: var(--paper); color: var(--red); font-size: 1.2rem; text-align: center; rotate: -10deg; animation: pop 0.2s ease-out }
 .stamp.paid { color: var(--good) }
 
