@@ -132,6 +132,14 @@ pub spec fn Line.copies_bought(self, slice: Slice) -> Int {
   @customers.sum(customer => customer.copies_bought(slice))
 }
 
+pub spec fn Line.tasters(self) -> Int { @customers.count(customer => customer.has_tasted) }
+
+pub spec fn Line.has_same_tasters(self, earlier: Line) -> Bool {
+  every i, customer in @customers {
+    customer.has_tasted == (i < earlier.customers.size and earlier.customers[i].has_tasted)
+  }
+}
+
 pub fn Line.new() -> Line {
   claim result.customers.is_empty()
 

@@ -74,6 +74,8 @@ pub type Shop {
   claim every customer in @line.customers {
     if customer.status is :waiting { identical(@stock.bag(customer.number), customer.bag[..]) }
   }
+  // The tastes in the scraps come to exactly one slice for each customer who has had one.
+  claim @stock.slices_tasted() == @line.tasters()
   // Nobody walks out while their parcel is being wrapped.
   claim if @chore is some(:wrapping(number)) { @line.is_waiting(number) }
 
@@ -353,6 +355,9 @@ pub fn Shop.tick(edit self) {
     @line.customers[i].status is :waiting and @line.customers[i].passed_over_by.is_empty()
   }
 
+  // Only a move gives anyone a taste.
+  claim @line.has_same_tasters(old @line)
+
   // No slice is left on a tray past its time.
   claim old @is_over() or every tray in @stock.trays {
     every slice in tray { @now - slice.cut_at < seconds(25) }
@@ -414,6 +419,7 @@ fn Shop.work_on_chore(edit self) {
   claim @stock.has_same_slices(old @stock)
   claim @now == old @now and @line.carries_on(old @line)
   claim @line.customers.size == old @line.customers.size
+  claim @line.has_same_tasters(old @line)
   claim @has_kept_the_bags(old self)
   claim @has_served_just_the_buyer(old self)
   claim @has_offended_just_those_ahead(old self)
@@ -472,6 +478,7 @@ fn Shop.keep_customers_waiting(edit self) {
   claim identical(self, Shop { ..old self, stock: @stock, line: @line, log: @log })
   claim @stock.has_only_lost_bags(old @stock)
   claim @line.carries_on(old @line) and @line.customers.size == old @line.customers.size
+  claim @line.has_same_tasters(old @line)
   claim every i, was in old @line.customers {
     @line.customers[i].passed_over_by == was.passed_over_by
       and @line.customers[i].patience_left == was.patience_left - Int(was.status is :waiting)
@@ -529,6 +536,7 @@ fn Shop.let_customers_in(edit self) {
   claim @has_logged_no_complaint(old self)
   claim identical(self, Shop { ..old self, line: @line, log: @log })
   claim @line.customers.size >= old @line.customers.size
+  claim @line.has_same_tasters(old @line)
   claim every i, was in old @line.customers { identical(@line.customers[i], was) }
   claim every i in old @line.customers.size..@line.customers.size {
     @line.customers[i].status is :waiting and @line.customers[i].passed_over_by.is_empty()

@@ -103,6 +103,8 @@ pub spec fn Stock.has_scrapped(self, slice: Slice, reason: Waste) -> Bool {
   any scrap in @scraps { identical(scrap.slice, slice) and scrap.reason == reason }
 }
 
+pub spec fn Stock.slices_tasted(self) -> Int { @scraps.count(scrap => scrap.reason == :tasted) }
+
 pub spec fn Stock.bag(self, number: Int) -> [Slice] {
   if @bags.get(number) is some(bag) { bag[..] } else { [] }
 }
