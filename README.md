@@ -50,6 +50,14 @@ The first three are the brief's. Each proof covers the calls that return, so non
 - **A bag keeps** (`rules/shop.stet`, `rules/move.stet`). No move, refusal or wait changes it, unless
   its owner walks out. All of it then becomes scraps on that tick, as left behind. The weight that
   the receipt lists for that is only tested.
+- **One taste each, of one slice** (`rules/line.stet`, `rules/shop.stet`, `rules/move.stet`). A taste
+  is given exactly when the customer is waiting and hasn't had one, and the scale has slices that
+  aren't being wrapped. The top slice becomes scraps, and the tastes there always come to one slice
+  for each customer who has had one. That it goes to the lit ticket, what they say and the weight
+  that the receipt lists are only tested.
+- **A taste affects nobody else** (`rules/line.stet`, `rules/move.stet`). The taster gains exactly ten
+  seconds. Nobody else's patience changes, and nor does any grudge, bag or sale. It holds up neither
+  a wipe, a clamp nor the slicer.
 - **The slicer runs while you wrap** (`rules/move.stet`, `rules/shop.stet`). An idle slicer takes any
   setting of the dial, and any piece unless you're wrapping. Given a clamped piece, a run and a tray,
   it cuts a slice every 0.8 seconds, as thick as the dial says. With free hands and something on the
@@ -58,7 +66,7 @@ The first three are the brief's. Each proof covers the calls that return, so non
 - **A slice stays what it was** (`rules/stock.stet`). It has the food, thickness and weight that came
   off its piece, and lands unchanged wherever it's moved. A tray holds one food at one thickness.
   Drying takes just the slices on the trays that are 25 seconds old or more, and no move but a bin
-  scraps anything. That the weights follow the piece's shape is only tested.
+  or a taste scraps anything. That the weights follow the piece's shape is only tested.
 - **Patience runs down evenly** (`rules/line.stet`, `rules/shop.stet`). A tick of waiting costs one
   tick of it, and being passed over costs eight seconds. Someone walks out exactly when they have
   none left and their parcel isn't being wrapped. Nothing changes for anyone who has left.
