@@ -28,58 +28,59 @@ address to get the same customers and pieces as a friend. A seed is a whole numb
 
 ### What's proved
 
-The first three are the brief's. Each proof covers the calls that return, so none rules out a panic.
+The first three are SPEC.md's. The proofs are about the shop's rules, and not the page that shows
+them. They count time in tenths of a second, and don't rule out a crash.
 
 - **Every gram is accounted for** (`rules/stock.stet`, `rules/report.stet`). A piece's slices on the
   trays, on the scale, in bags and sold, its scraps and what remains of it always add up to its
-  starting weight in whole grams. Closing leaves no bag and clears the bench, and then each row of
-  the closing table adds up. The receipt's sales and scraps together weigh all that was cut.
-- **The ticket decides** (`rules/order.stet`, `rules/ticket.stet`, `rules/shop.stet`). When a wrap
-  ends, the parcel is accepted exactly when it isn't empty, is all the food of an unfilled item, and
-  is within each of that item's tolerances, ends included. The reason for a refusal is always true.
-  That a ticket prints those tolerances, and the wording of a complaint, are only tested.
+  starting weight in whole grams. At closing, the trays, the scale and the bags are empty, and each
+  row of the table of grams adds up. The receipt's sales and scraps together weigh all that was cut.
+- **The ticket decides** (`rules/order.stet`, `rules/ticket.stet`, `rules/shop.stet`). A wrapped
+  parcel is accepted exactly when it holds just one food, the customer still needs that food, and it's
+  within each of their tolerances for it, ends included. The reason for a refusal is always true.
 - **Only those passed over take offense** (`rules/line.stet`, `rules/shop.stet`). A completed sale
-  offends everyone who's still waiting with an earlier number, once, and nobody else. Bagging, a
-  refusal, a long wait or an arrival neither adds a grudge nor clears one. What the offended say is
-  only tested.
+  offends everyone who's still waiting with an earlier number, once, and nobody else. Nothing else
+  causes offense, and nothing clears it.
 - **A ticket is sold whole or not at all** (`rules/line.stet`, `rules/shop.stet`). A buyer leaves
   with exactly one fitting parcel for each item, and is served as soon as the last is wrapped.
 - **A buyer gets what was weighed** (`rules/shop.stet`, `rules/move.stet`). Nothing changes a parcel
   during its wrap, the customer gets the slices that were on the scale, and the slices that count as
   sold are exactly those in buyers' parcels. All of a refused parcel becomes scraps.
-- **A bag keeps** (`rules/shop.stet`, `rules/move.stet`). No move, refusal or wait changes it, unless
-  its owner walks out. All of it then becomes scraps on that tick, as left behind. The weight that
-  the receipt lists for that is only tested.
-- **One taste each, of one slice** (`rules/line.stet`, `rules/shop.stet`, `rules/move.stet`). A taste
-  is given exactly when the customer is waiting and hasn't had one, and the scale has slices that
-  aren't being wrapped. The top slice becomes scraps, and the tastes there always come to one slice
-  for each customer who has had one. That it goes to the lit ticket, what they say and the weight
-  that the receipt lists are only tested.
+- **A bag keeps** (`rules/shop.stet`, `rules/move.stet`). Nothing changes what's in it, unless its
+  owner walks out. All of it then becomes scraps at once.
+- **One taste each, of one slice** (`rules/line.stet`, `rules/shop.stet`, `rules/move.stet`). You can
+  give a taste exactly when the customer is waiting and hasn't had one, and the scale has slices that
+  aren't being wrapped. Each taste turns the scale's top slice, and no other, into scraps. That it
+  goes to the lit ticket is only tested.
 - **A taste affects nobody else** (`rules/line.stet`, `rules/move.stet`). The taster gains exactly ten
-  seconds. Nobody else's patience changes, and nor does any grudge, bag or sale. It holds up neither
-  a wipe, a clamp nor the slicer.
-- **The slicer runs while you wrap** (`rules/move.stet`, `rules/shop.stet`). An idle slicer takes any
-  setting of the dial, and any piece unless you're wrapping. Given a clamped piece, a run and a tray,
-  it cuts a slice every 0.8 seconds, as thick as the dial says. With free hands and something on the
-  scale, you can wrap for anyone who's waiting, which takes 2.5 seconds. That a run has just as many
-  slices as you keyed in is only tested.
-- **A slice stays what it was** (`rules/stock.stet`). It has the food, thickness and weight that came
-  off its piece, and lands unchanged wherever it's moved. A tray holds one food at one thickness.
-  Drying takes just the slices on the trays that are 25 seconds old or more, and no move but a bin
-  or a taste scraps anything. That the weights follow the piece's shape is only tested.
-- **Patience runs down evenly** (`rules/line.stet`, `rules/shop.stet`). A tick of waiting costs one
-  tick of it, and being passed over costs eight seconds. Someone walks out exactly when they have
-  none left and their parcel isn't being wrapped. Nothing changes for anyone who has left.
+  seconds. Nobody else's patience changes, no bag or sale changes, and nobody takes offense or gets
+  over it. A taste doesn't delay a wipe, a clamp or the slicer.
+- **The slicer runs while you wrap** (`rules/move.stet`, `rules/shop.stet`). While it has slices left
+  to cut, a clamped piece and a tray for them, it cuts one every 0.8 seconds, as thick as the dial
+  says, even during a wrap. That it goes on until it has cut the number that you pressed is only
+  tested, so no proof says that starting a wrap won't stop it.
+- **The dial, the case and Wrap respond** (`rules/move.stet`, `rules/shop.stet`). An idle slicer takes
+  any setting of the dial, and any piece unless you're wrapping. With free hands and something on the
+  scale, you can wrap for anyone who's waiting, which takes 2.5 seconds.
+- **A slice stays what it was** (`rules/stock.stet`, `rules/shop.stet`). Wherever it's moved, it keeps
+  the food, thickness and weight that it was cut with. A tray holds one food at one thickness. That
+  the weights follow the piece's shape is only tested.
+- **A slice lasts 25 seconds on a tray** (`rules/stock.stet`, `rules/shop.stet`). None stays on a tray
+  past that age, and drying takes none sooner. That nothing else scraps a good slice from a tray or
+  the scale while you work is only tested.
+- **Patience runs down evenly** (`rules/line.stet`, `rules/shop.stet`). A second of waiting costs a
+  second of it, and being passed over costs eight. Someone walks out exactly when they have none left
+  and their parcel isn't being wrapped. Nothing changes for anyone who has left.
 - **Changing foods means wiping the blade** (`rules/slicer.stet`, `rules/shop.stet`). Each slice
   smears it, a wipe takes four seconds, and no food is cut while another is on it. Any two slices of
   different foods were cut at least five seconds apart.
-- **Only buyers pay** (`rules/line.stet`). They pay for each parcel's weight at its own food's price,
-  to the nearest cent, and tip from 0 to 40% of the sum by the patience that they have left. Someone
-  who was passed over never tips, and someone who's waiting or has walked out pays nothing, bag or no
-  bag. The day's tips are at most 40% of its sales. The receipt's exact totals and the stars are only
-  tested.
-- **An order's thickness is on the dial, and its count is on the keypad** (`rules/day.stet`).
-  Everyone is due before the door shuts. That an order's weight can be hit is only tested.
+- **Only buyers pay** (`rules/line.stet`, `rules/report.stet`). They pay for each parcel's weight at
+  its own food's price, to the nearest cent, and tip from 0 to 40% of the bill by the patience that
+  they have left. Someone who was passed over never tips, and someone who's waiting or has walked out
+  pays nothing, even with a bag. The day's tips are at most 40% of its sales.
+- **Orders stay within the slicer's range** (`rules/day.stet`). Any thickness that a ticket asks for is
+  on the dial, and any slice count is on the keypad. That a ticket's weight can be hit is only tested,
+  and it may take more than one run.
 
 ### What's checked as the game runs
 
@@ -88,10 +89,12 @@ many different weights as there are slices, and any four 6 mm slices in a row mu
 
 ### What's only tested
 
-- **That a day can be played through.** The proofs would allow customers who never came in, or a
-  move that didn't put a slice on the scale. A simulated clerk plays whole days, and serves more of
-  Saturday's crowd by combining orders. Other days are played at random, and their receipts checked.
-  One Monday is played on the page, for three stars.
+- **That a day can be played through.** It's proved that everyone is due before the door shuts, but
+  not that they come in, or that Weigh puts a slice on the scale. A simulated clerk plays whole days,
+  and serves more of Saturday's crowd by combining orders. Other days are played at random, and their
+  receipts checked. One Monday is played on the page, for three stars.
+- **The receipt's own figures:** its sales, tips and takings, the cost of scraps, the weight of each
+  kind of scrap, and the stars.
 - **That a seed brings the same customers and pieces,** whichever food runs out first.
 - **Who asks for two foods:** how many each day, their second items and their extra patience, and
   that the people, times and first items are the ones that a seed brought before there were two.
@@ -102,9 +105,10 @@ many different weights as there are slices, and any four 6 mm slices in a row mu
   132 pieces, going on to the piece that really comes next, with no slice to spare. Each is also
   served on the slicer at six places along a piece, within the shortest patience. These tests know
   every weight, may turn the dial once, and have only one customer at a time.
-- **All that the page shows,** and that its controls make the right moves. Every tolerance that can
-  be printed is read back, and so is every ticket on the page through one week. Chromium checks
-  that the controls fit the two screens, with its own fonts.
+- **All that the page shows and does.** That includes the tolerances on tickets, what customers say,
+  what each button and key does, and that the clock keeps time and stops for Pause. Every tolerance
+  that can be printed is read back, and so is every ticket on the page through one week. Chromium
+  checks that the controls fit the two screens, with its own fonts.
 
 No test listens to the sounds or watches the animations.
 
