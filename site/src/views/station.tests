@@ -1,0 +1,58 @@
+import test_tabs { BrowserTab, css, wait }
+import ../playing { cut, open_day }
+
+with test_tabs
+
+// The dial counts in half millimeters.
+fn forecast_at(tab: BrowserTab, layers: Int) -> Text {
+  tab.type("Dial", "{layers}")
+  tab.texts(css(".forecast"))[0]
+}
+
+// No. 1 wants four slices of ham, 74–86 g, and No. 3 wants 115–135 g of ham at 2–3.5 mm.
+test "the slicer suits only the tickets whose weight its slices can reach" {
+  tab = open_day(:saturday, seed: 141)
+  tab.click("Clamp the ham")
+  expect forecast_at(tab, 2) == "Next slice 10 g · suits nobody"
+  expect forecast_at(tab, 4) == "Next slice 20 g · suits Nos. 1, 3"
+  expect forecast_at(tab, 5) == "Next slice 26 g · suits No. 3"
+  expect forecast_at(tab, 6) == "Next slice 31 g · suits No. 3"
+  expect forecast_at(tab, 7) == "Next slice 37 g · suits nobody"
+  tab.type("Dial", "12")
+  tab.click("Cut 2")
+  wait(3s)
+  expect forecast_at(tab, 12) == "Next slice 91 g · suits nobody"
+}
+
+// No. 1 wants four slices of ham, 71–89 g, and No. 3 wants 88–112 g of ham at 2–3.5 mm.
+fn open_with_three_weighed() -> BrowserTab {
+  tab = open_day(:tuesday, seed: 4)
+  cut(tab, "ham", 3)
+  tab.click("Weigh all of tray 1")
+  expect tab.texts(css("output")) == ["61 g"]
+  tab
+}
+
+test "the slicer counts what's on the scale, whichever ticket is lit" {
+  tab = open_with_three_weighed()
+  for number in 1..=3 {
+    tab.click(css("#customer-{number} .ticket"))
+    expect forecast_at(tab, 2) == "Next slice 11 g · suits No. 1"
+    expect forecast_at(tab, 5) == "Next slice 28 g · suits Nos. 1, 3"
+    expect forecast_at(tab, 6) == "Next slice 34 g · suits No. 3"
+    expect forecast_at(tab, 7) == "Next slice 40 g · suits No. 3"
+  }
+
+  tab.click("Scrap what's on the scale")
+  expect forecast_at(tab, 2) == "Next slice 11 g · suits nobody"
+  expect forecast_at(tab, 5) == "Next slice 28 g · suits No. 3"
+  expect forecast_at(tab, 7) == "Next slice 40 g · suits nobody"
+}
+
+test "the slicer doesn't count a parcel that's being wrapped" {
+  tab = open_with_three_weighed()
+  tab.click(css(".wrap"))
+  expect forecast_at(tab, 2) == "Next slice 11 g · suits nobody"
+  expect forecast_at(tab, 5) == "Next slice 28 g · suits No. 3"
+  expect tab.is_visible("Wrapping…") and tab.texts(css("output")) == ["61 g"]
+}
