@@ -2,6 +2,7 @@
 import ../art/machine { Machine }
 import ../game
 import ../rules/food { Food }
+import ../rules/forecast { next_slice, suited }
 import ../rules/shop { Shop }
 import ../rules/slicer { Thickness, longest_run, thickest, thinnest }
 import ../words
@@ -41,17 +42,10 @@ fn activity(shop: Shop) -> Text {
 }
 
 fn forecast(shop: Shop, food: Food) -> Text {
-  thickness = shop.slicer.thickness
-  weight = words.grams(shop.stock.open_piece(food).next_slice_grams(thickness))
-  suited = shop.line.waiting()
-    .filter(customer => customer.unfilled().any(item => item.can_use(food, thickness)))
-  whom = if suited.is_empty() {
-    "nobody"
-  } else {
-    words.numbers(suited.map(customer => customer.number))
-  }
-
-  "Next slice {weight} · suits {whom}"
+  slice = next_slice(shop, food)
+  numbers = suited(shop, slice)
+  whom = if numbers.is_empty() { "nobody" } else { words.numbers(numbers) }
+  "Next slice {words.grams(slice.grams)} · suits {whom}"
 }
 
 view Dial(thickness: Thickness) {
