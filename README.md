@@ -81,6 +81,9 @@ them. They count time in tenths of a second, and don't rule out a crash.
 - **Orders stay within the slicer's range** (`rules/day.stet`). Any thickness that a ticket asks for is
   on the dial, and any slice count is on the keypad. That a ticket's weight can be hit is only tested,
   and it may take more than one run.
+- **The slicer suits just the tickets that it could fill** (`rules/forecast.stet`). Given a slice, it
+  lists exactly the tickets that the rule below says. That this is the slice that falls next, and that
+  the page prints the list, is only tested.
 
 ### What's checked as the game runs
 
@@ -111,6 +114,14 @@ many different weights as there are slices, and any four 6 mm slices in a row mu
   checks that the controls fit the two screens, with its own fonts.
 
 No test listens to the sounds or watches the animations.
+
+### What the slicer suits
+
+- The slicer lists a waiting ticket exactly when one or more slices like the next one (same food,
+  thickness and weight) would fit one of its unfilled items, either by themselves or added to what's
+  on the scale. A parcel that's being wrapped doesn't count as on the scale.
+- The keypad's limit, what's left of the piece and which ticket is lit don't matter.
+- Mixing thicknesses can still fill a ticket that isn't listed.
 
 ### Two foods on one ticket
 

@@ -11,16 +11,17 @@ pub fn cuts_for(order: Order, piece: Piece, next: Piece) -> List<Thickness>? {
     for first in reverse thinnest..=thickest {
       for second in reverse thinnest..=thickest {
         if (first == second) != (turn_after == 0) { continue }
-        if not order.can_use(order.food, first) or not order.can_use(order.food, second) {
-          continue
-        }
-
+        if not allows(order, first) or not allows(order, second) { continue }
         if try_run(order, piece, next, (first, second), turn_after) is some(cuts) { return cuts }
       }
     }
   }
 
   none
+}
+
+fn allows(order: Order, thickness: Thickness) -> Bool {
+  order.tolerance(:thickness)?.allows(thickness) else true
 }
 
 fn try_run(

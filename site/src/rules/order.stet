@@ -83,8 +83,3 @@ fn Tolerance.fault_in(self, reading: Int) -> Fault? {
 pub fn Order.tolerance(self, measure: Measure) -> Tolerance? {
   @tolerances.first_where(tolerance => tolerance.measure == measure)
 }
-
-// Whether slices of this kind could go toward the order.
-pub fn Order.can_use(self, food: Food, thickness: Int) -> Bool {
-  food == @food and (@tolerance(:thickness)?.allows(thickness) else true)
-}
