@@ -88,3 +88,31 @@ test "the advice doesn't say to wrap until a wipe and a clamp are over" {
 
   expect says(tab, "Wrap it.") and tab.is_enabled(css(".wrap"))
 }
+
+fn advice_on(tab: BrowserTab) -> Text { tab.texts(css(".advice"))[0] }
+
+// This leaves the bacon narrower, and the dial at 1.5 mm.
+fn open_with_bacon_scrapped(count: Int) -> BrowserTab {
+  tab = open_shop()
+  cut(tab, "bacon", count)
+  tab.click("Scrap tray 1")
+  tab.type("Dial", "3")
+  tab
+}
+
+test "the advice says to press 12 when an order takes more than one run" {
+  tab = open_with_bacon_scrapped(12)
+  expect advice_on(tab)
+    == "Slices are about 12 g. Press 12, and more will be needed to bring the scale to 151–199 g."
+  tab.click("Cut 12")
+  wait(10s)
+  tab.click("Weigh all of tray 1")
+  expect tab.texts(css("output")) == ["129 g"]
+  expect advice_on(tab)
+    == "How many slices of about 10 g will bring the scale to 151–199 g? Press that number."
+}
+
+test "the advice still asks how many when twelve slices would do" {
+  expect advice_on(open_with_bacon_scrapped(11))
+    == "How many slices of about 13 g will bring the scale to 151–199 g? Press that number."
+}
