@@ -7,7 +7,7 @@ import ./rules/order { Order }
 import ./rules/piece { Slice, weigh }
 import ./rules/samples { asking_for, by_count, cut, pass, serve, shop_with, slices }
 import ./rules/shop { Shop }
-import ./rules/slicer { Run, Thickness }
+import ./rules/slicer { Run, Thickness, longest_run }
 import ./rules/stock { TrayNumber }
 
 data Attempt { thickness: Thickness, cut: Run, tray: TrayNumber, weighed: Run, item: u8 }
@@ -34,16 +34,16 @@ fn weigh_until_it_fits(start: Shop, order: Order, tray: TrayNumber) -> List<Slic
   shop.stock.scale
 }
 
-// Whether some number of slices like the next one would make a parcel that's bought.
-fn has_number_to_press(shop: Shop, order: Order) -> Bool {
-  food = shop.slicer.food else return false
+// The fewest slices like the next one that would make a parcel that's bought, tried one by one.
+fn fewest_to_cut(shop: Shop, order: Order) -> Int? {
+  food = try shop.slicer.food
   grams = shop.stock.open_piece(food).next_slice_grams(shop.slicer.thickness)
   for count in 1..=100 {
     added = slices(food, shop.slicer.thickness, List.filled(count, grams))
-    if order.fault(shop.stock.scale + added) is none { return true }
+    if order.fault(shop.stock.scale + added) is none { return count }
   }
 
-  false
+  none
 }
 
 fn check_advice(shop: Shop) {
@@ -55,8 +55,13 @@ fn check_advice(shop: Shop) {
   }
 
   if said.contains("Put some back") { expect not can_be_finished(order, shop.stock.scale) }
-  if said.contains("Press") { expect has_number_to_press(shop, order) }
-  if said.contains("won't fit") { expect not has_number_to_press(shop, order) }
+  if said.contains("Press") {
+    // It owns up to a second run exactly when no key would do.
+    expect fewest_to_cut(shop, order) is some(count)
+      and said.contains("more will be needed") == (count > longest_run)
+  }
+
+  if said.contains("won't fit") { expect fewest_to_cut(shop, order) is none }
   for tray in 0..3 {
     if said.contains("from tray {tray + 1}") {
       expect can_be_finished(order, weigh_until_it_fits(shop, order, tray))
