@@ -1,8 +1,10 @@
 // A sentence about what to do next, so that the game can be learned by playing it.
+import ./rules/forecast { next_slice, slices_needed }
 import ./rules/line { Customer }
 import ./rules/order { Fault, Order }
-import ./rules/piece { Slice, weigh }
+import ./rules/piece { Slice }
 import ./rules/shop { Shop }
+import ./rules/slicer { longest_run }
 import ./words
 
 pub fn advice(shop: Shop, serving: Customer?) -> Text {
@@ -61,15 +63,6 @@ fn is_worth_weighing(order: Order, parcel: [Slice], tray: [Slice]) -> Bool {
   not tray.is_empty() and lasting_fault(order, heap) is none
 }
 
-// Whether some number of slices of this weight would bring the parcel to its weight and its count.
-fn can_finish_with(order: Order, parcel: [Slice], grams: Int) -> Bool {
-  weight = order.tolerance(:weight) else return true
-  fewest = parcel.size + (weight.low - weigh(parcel)).ceil_div(grams)
-  most = parcel.size + (weight.high - weigh(parcel)).floor_div(grams)
-  count = order.tolerance(:count) else return fewest <= most
-  max(fewest, count.low) <= min(most, count.high)
-}
-
 fn about_slicing(shop: Shop, customer: Customer) -> Text {
   (order, who) = (shop.item_in_hand(customer), "No. {customer.number}")
   parcel = shop.stock.scale
@@ -91,18 +84,22 @@ fn about_slicing(shop: Shop, customer: Customer) -> Text {
     return "Set the dial to {words.tolerance(cut)} for {who}."
   }
 
-  next = shop.stock.open_piece(order.food).next_slice_grams(shop.slicer.thickness)
-  if not can_finish_with(order, parcel, next) {
+  next = next_slice(shop, order.food)
+  about = "about {next.grams} g"
+  fewest = slices_needed(order, parcel, next) else {
     return if parcel.is_empty() {
-      "Slices of about {next} g won't fit {who}'s ticket. Turn the dial, or mix two thicknesses."
+      "Slices of {about} won't fit {who}'s ticket. Turn the dial, or mix two thicknesses."
     } else {
-      "More slices of about {next} g won't fit {who}'s ticket. Turn the dial, or swap a slice."
+      "More slices of {about} won't fit {who}'s ticket. Turn the dial, or swap a slice."
     }
   }
 
-  if order.tolerance(:weight) is some(weight) {
-    return "How many slices of about {next} g will bring the scale to {words.tolerance(weight)}? Press that number."
+  weight = order.tolerance(:weight) else return "Press the number of slices that {who} still needs."
+
+  goal = "bring the scale to {words.tolerance(weight)}"
+  if fewest > longest_run {
+    return "Slices are {about}. Press {longest_run}, and more will be needed to {goal}."
   }
 
-  "Press the number of slices that {who} still needs."
+  "How many slices of {about} will {goal}? Press that number."
 }
