@@ -116,3 +116,46 @@ test "the advice still asks how many when twelve slices would do" {
   expect advice_on(open_with_bacon_scrapped(11))
     == "How many slices of about 13 g will bring the scale to 151–199 g? Press that number."
 }
+
+// One slice each at 2.5, 3 and 3.5 mm.
+fn take_every_tray(tab: BrowserTab) {
+  for layers in 5..=7 {
+    tab.type("Dial", "{layers}")
+    tab.click("Cut 1")
+    wait(1s)
+  }
+}
+
+test "the advice doesn't say to put back a slice that has no tray to go to" {
+  tab = open_shop()
+  cut(tab, "ham", 1)
+  tab.click("Weigh 1 from tray 1")
+  take_every_tray(tab)
+  expect tab.texts(css("output")) == ["20 g"] and tab.is_disabled("Put 1 back")
+  expect advice_on(tab) == "Wrong food for No. 1. Free a tray or scrap what's on the scale."
+  expect tab.is_enabled("Scrap what's on the scale")
+  tab.click("Scrap tray 1")
+  expect tab.is_enabled("Put 1 back")
+  expect advice_on(tab) == "Wrong food for No. 1. Put some back, or click another ticket."
+}
+
+fn open_with_fitting_parcel() -> BrowserTab {
+  tab = open_shop()
+  cut(tab, "bacon", 8)
+  tab.click("Weigh all of tray 1")
+  expect tab.texts(css("output")) == ["152 g"]
+  tab
+}
+
+test "the advice for a stalled slicer doesn't say to weigh during a wrap" {
+  tab = open_with_fitting_parcel()
+  take_every_tray(tab)
+  tab.type("Dial", "8")
+  tab.click("Cut 1")
+  expect tab.is_visible("No tray is free")
+  tab.click(css(".wrap"))
+  expect tab.is_disabled("Weigh 1 from tray 1") and tab.is_enabled("Scrap tray 1")
+  expect advice_on(tab) == "Every tray is taken. Scrap one, and the slicer will go on."
+  wait(3s)
+  expect advice_on(tab) == "Every tray is taken. Weigh or scrap one, and the slicer will go on."
+}
