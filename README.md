@@ -103,7 +103,7 @@ many different weights as there are slices, and any four 6 mm slices in a row mu
   that the people, times and first items are the ones that a seed brought before there were two.
 - **That the advice is sound.** On generated benches, what it says to cut, weigh or wrap can fill the
   item. It takes the coming slices to weigh what the next one does. Examples test which item it and
-  the checklist go by.
+  the checklist go by. Through 60 days of random play, each move that it names is tried, and works.
 - **That orders can be filled.** All 237 orders of the week are filled from every half millimeter of
   132 pieces, going on to the piece that really comes next, with no slice to spare. Each is also
   served on the slicer at six places along a piece, within the shortest patience. These tests know
@@ -122,6 +122,14 @@ No test listens to the sounds or watches the animations.
   on the scale. A parcel that's being wrapped doesn't count as on the scale.
 - The keypad's limit, what's left of the piece and which ticket is lit don't matter.
 - Mixing thicknesses can still fill a ticket that isn't listed.
+
+### The advice
+
+- Whatever it says to press is there, and enabled. With no tray to put a slice back on, it says to free
+  one. During a wrap it doesn't point to Weigh or the case, and it offers another ticket only if someone
+  else is waiting.
+- When even the fewest slices that would do are more than 12, it says to press 12, and that more will
+  be needed.
 
 ### Two foods on one ticket
 

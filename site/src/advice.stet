@@ -7,14 +7,18 @@ import ./rules/shop { Shop }
 import ./rules/slicer { longest_run }
 import ./words
 
+const wait_for_hands = "Wait until your hands are free."
+
 pub fn advice(shop: Shop, serving: Customer?) -> Text {
   if shop.is_over() { return "That's everyone." }
   if shop.is_stalled() {
-    return "Every tray is taken. Weigh or scrap one, and the slicer will go on."
+    remedy = if shop.is_scale_free() { "Weigh or scrap" } else { "Scrap" }
+    return "Every tray is taken. {remedy} one, and the slicer will go on."
   }
 
   if shop.slicer.food is none and shop.slicer.residue is some(food) {
-    return "The {food.name} is down to its heel. There's a fresh piece in the case."
+    next = if shop.can_clamp(food) { "There's a fresh piece in the case." } else { wait_for_hands }
+    return "The {food.name} is down to its heel. {next}"
   }
 
   if not shop.is_scale_free() {
@@ -29,19 +33,20 @@ pub fn advice(shop: Shop, serving: Customer?) -> Text {
 fn about_parcel(shop: Shop, customer: Customer) -> Text? {
   (order, parcel) = (shop.item_in_hand(customer), shop.stock.scale)
   refusal = customer.fault(parcel) else {
-    next = if shop.can_wrap(customer.number) {
-      "Wrap it."
-    } else {
-      "Wait until your hands are free."
-    }
-
+    next = if shop.can_wrap(customer.number) { "Wrap it." } else { wait_for_hands }
     return "That fits No. {customer.number}'s ticket. {next}"
   }
 
   is_about_food = refusal is :wrong_food | :mixed_foods | :already_bagged
   fault = if is_about_food { refusal } else { try lasting_fault(order, parcel) }
+  complaint = "{words.complaint(fault)} for No. {customer.number}."
+  if not shop.can_put_back() {
+    return "{complaint} Free a tray or scrap what's on the scale."
+  }
+
   if fault == :under(:weight) { return "Too light. Swap a slice for a thicker one." }
-  "{words.complaint(fault)} for No. {customer.number}. Put some back, or click another ticket."
+  if shop.line.waiting().size == 1 { return "{complaint} Put some back." }
+  "{complaint} Put some back, or click another ticket."
 }
 
 // A fault that more slices can't put right. It needn't be the first that the customer would name.
@@ -90,7 +95,8 @@ fn about_slicing(shop: Shop, customer: Customer) -> Text {
     return if parcel.is_empty() {
       "Slices of {about} won't fit {who}'s ticket. Turn the dial, or mix two thicknesses."
     } else {
-      "More slices of {about} won't fit {who}'s ticket. Turn the dial, or swap a slice."
+      remedy = if shop.can_put_back() { "swap a slice" } else { "free a tray" }
+      "More slices of {about} won't fit {who}'s ticket. Turn the dial, or {remedy}."
     }
   }
 

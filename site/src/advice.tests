@@ -159,3 +159,29 @@ test "the advice for a stalled slicer doesn't say to weigh during a wrap" {
   wait(3s)
   expect advice_on(tab) == "Every tray is taken. Weigh or scrap one, and the slicer will go on."
 }
+
+// No. 1 wants four slices of ham that weigh 71–89 g, and these are too thin to get there.
+test "the advice says to swap a slice only when there's a tray for it" {
+  (count, with_no_tray, with_a_tray) = each(
+    (
+      4,
+      "Too light for No. 1. Free a tray or scrap what's on the scale.",
+      "Too light. Swap a slice for a thicker one.",
+    ),
+    (
+      3,
+      "More slices of about 12 g won't fit No. 1's ticket. Turn the dial, or free a tray.",
+      "More slices of about 12 g won't fit No. 1's ticket. Turn the dial, or swap a slice.",
+    ),
+  )
+
+  tab = open_day(:tuesday, seed: 4)
+  tab.type("Dial", "2")
+  cut(tab, "ham", count)
+  tab.click("Weigh all of tray 1")
+  take_every_tray(tab)
+  tab.type("Dial", "2")
+  expect advice_on(tab) == with_no_tray and tab.is_disabled("Put 1 back")
+  tab.click("Scrap tray 1")
+  expect advice_on(tab) == with_a_tray and tab.is_enabled("Put 1 back")
+}

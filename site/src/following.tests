@@ -135,3 +135,10 @@ test "the advice passes by a bagged item, though its food is clamped or on the s
   expect food_in_hand(shop) == :bacon
   expect advice_for_first(shop).starts_with("Already bagged for No. 1. Put some back")
 }
+
+test "the advice doesn't send you to another ticket when there's only one" {
+  var shop = ham_and_bacon()
+  cut(edit shop, :cheese, 1)
+  shop.weigh_all(0)
+  expect advice_for_first(shop) == "Wrong food for No. 1. Put some back."
+}

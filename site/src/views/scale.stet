@@ -42,10 +42,7 @@ pub view Scale() {
       >
         "Taste"
       </button>
-      <button
-        disabled={not @can_change or game.shop.stock.tray_for_top_slice() is none}
-        on.click={game.play(:put_back)}
-      >
+      <button disabled={not game.shop.can_put_back()} on.click={game.play(:put_back)}>
         "Put 1 back"
       </button>
       <button
