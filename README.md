@@ -125,6 +125,8 @@ No test listens to the sounds or watches the animations.
 
 ### The advice
 
+- When the scale fits the lit ticket and isn't being wrapped, it says so, even if the slicer is stalled
+  or a piece is down to its heel.
 - Whatever it says to press is there, and enabled. With no tray to put a slice back on, it says to free
   one. During a wrap it doesn't point to Weigh or the case, and it offers another ticket only if someone
   else is waiting.

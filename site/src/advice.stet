@@ -11,6 +11,11 @@ const wait_for_hands = "Wait until your hands are free."
 
 pub fn advice(shop: Shop, serving: Customer?) -> Text {
   if shop.is_over() { return "That's everyone." }
+  if serving is some(lit) and shop.is_scale_free() and lit.fault(shop.stock.scale) is none {
+    next = if shop.can_wrap(lit.number) { "Wrap it." } else { wait_for_hands }
+    return "That fits No. {lit.number}'s ticket. {next}"
+  }
+
   if shop.is_stalled() {
     remedy = if shop.is_scale_free() { "Weigh or scrap" } else { "Scrap" }
     return "Every tray is taken. {remedy} one, and the slicer will go on."
@@ -29,14 +34,10 @@ pub fn advice(shop: Shop, serving: Customer?) -> Text {
   about_parcel(shop, customer) else about_slicing(shop, customer)
 }
 
-// This is none when all that the parcel lacks is more slices.
+// What's wrong with the parcel, or none if there's nothing that more slices can't put right.
 fn about_parcel(shop: Shop, customer: Customer) -> Text? {
   (order, parcel) = (shop.item_in_hand(customer), shop.stock.scale)
-  refusal = customer.fault(parcel) else {
-    next = if shop.can_wrap(customer.number) { "Wrap it." } else { wait_for_hands }
-    return "That fits No. {customer.number}'s ticket. {next}"
-  }
-
+  refusal = try customer.fault(parcel)
   is_about_food = refusal is :wrong_food | :mixed_foods | :already_bagged
   fault = if is_about_food { refusal } else { try lasting_fault(order, parcel) }
   complaint = "{words.complaint(fault)} for No. {customer.number}."

@@ -147,17 +147,31 @@ fn open_with_fitting_parcel() -> BrowserTab {
   tab
 }
 
-test "the advice for a stalled slicer doesn't say to weigh during a wrap" {
+test "a stalled slicer doesn't hide a parcel that fits, or say to weigh during its wrap" {
   tab = open_with_fitting_parcel()
   take_every_tray(tab)
   tab.type("Dial", "8")
   tab.click("Cut 1")
   expect tab.is_visible("No tray is free")
+  expect advice_on(tab) == "That fits No. 1's ticket. Wrap it."
   tab.click(css(".wrap"))
   expect tab.is_disabled("Weigh 1 from tray 1") and tab.is_enabled("Scrap tray 1")
   expect advice_on(tab) == "Every tray is taken. Scrap one, and the slicer will go on."
   wait(3s)
   expect advice_on(tab) == "Every tray is taken. Weigh or scrap one, and the slicer will go on."
+}
+
+test "a finished piece doesn't hide a parcel that fits" {
+  tab = open_with_fitting_parcel()
+  tab.type("Dial", "12")
+  tab.click("Cut 12")
+  wait(10s)
+  expect tab.is_visible("Nothing is clamped")
+  expect advice_on(tab) == "That fits No. 1's ticket. Wrap it."
+  tab.click(css(".wrap"))
+  expect advice_on(tab) == "The bacon is down to its heel. Wait until your hands are free."
+  wait(3s)
+  expect advice_on(tab) == "The bacon is down to its heel. There's a fresh piece in the case."
 }
 
 // No. 1 wants four slices of ham that weigh 71–89 g, and these are too thin to get there.

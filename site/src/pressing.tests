@@ -72,25 +72,38 @@ fn random_move(shop: Shop, edit rng: Rng) -> Move {
   }
 }
 
-test "whatever the advice says to press is there, and enabled" {
-  set_time_limit(120s)
-  var heard = Set<Text>(), broken = Set<Text>()
+// After each move, any of those who are waiting may be the one whose ticket is lit.
+fn play_at_random(look: fn(Shop, Customer)) {
   for seed in 0..60 {
     var rng = random.new(seed), shop = Shop(seed, Day.all[seed % 6].arrivals(seed))
     while not shop.is_over() {
       random_move(shop, edit rng).make(edit shop)
       pass(edit shop, rng.below(8))
-      for lit in shop.line.waiting() {
-        for (phrase, can_be_followed) in try_advice(shop, lit) {
-          heard.add(phrase)
-          if not can_be_followed { broken.add(phrase) }
-        }
-      }
+      for lit in shop.line.waiting() { look(shop, lit) }
     }
   }
+}
+
+test "whatever the advice says to press is there, and enabled" {
+  set_time_limit(120s)
+  var heard = Set<Text>(), broken = Set<Text>()
+  play_at_random((shop, lit) => {
+    for (phrase, can_be_followed) in try_advice(shop, lit) {
+      heard.add(phrase)
+      if not can_be_followed { broken.add(phrase) }
+    }
+  })
 
   expect broken == Set<Text>()
 
   // A phrase that's been reworded would otherwise go unchecked.
   expect phrases(1).filter(((phrase, _)) => not heard.has(phrase)) == []
+}
+
+test "the advice says that a parcel fits exactly when it does, and isn't being wrapped" {
+  set_time_limit(120s)
+  play_at_random((shop, lit) => {
+    fits = lit.fault(shop.stock.scale) is none and shop.wrapping_for() is none
+    expect advice(shop, lit).starts_with("That fits No. {lit.number}'s ticket.") == fits
+  })
 }
