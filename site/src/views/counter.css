@@ -23,6 +23,7 @@
 
 ol {
   position: relative;
+  z-index: 1;  /* In front of the awning. A bubble can't rise there by itself while its owner is animated. */
   display: flex;
   height: 17.9rem;
   margin: 0 12.2rem 0 0;  /* This keeps the line clear of the prices. */
