@@ -102,6 +102,7 @@ class Tab:
         self.call("() => document.body.replaceChildren()")
         self.send("Page.navigate", url=f"http://127.0.0.1:{self.server.server_port}/?seed=6")
         self.wait_for(".opening")
+        self.wait(1)  # The first customers walk in.
 
     def click(self, *labels):
         """Clicks the buttons whose names start with these, one after another."""
