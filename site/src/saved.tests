@@ -24,3 +24,24 @@ test "each day shows the stars that its best takings earned" {
   expect tab.count(css("[aria-label=Tuesday] .earned")) == 2
   expect tab.count(css(".earned")) == 5
 }
+
+test "with no color at all, each day shows a solid star for each goal that it reached" {
+  tab = open_tab("/")
+  for day in Day.all {
+    // Each goal and a cent less, and a day that lost money.
+    (half, most, all) = (day.goal / 2, day.goal * 3 / 4, day.goal)
+    for (cents, stars) in [
+      (-1, "☆☆☆"),
+      (half - 1, "☆☆☆"),
+      (half, "★☆☆"),
+      (most - 1, "★☆☆"),
+      (most, "★★☆"),
+      (all - 1, "★★☆"),
+      (all, "★★★"),
+    ] {
+      tab.store(:local, "records", "\{\"takings\":\{\"{day.name}\":{cents}}}")
+      expect tab.texts(css(".stars")).map(text => text.replace(" ", ""))
+        == Day.all.map(shown => if shown == day { "{stars}" } else { "☆☆☆" })
+    }
+  }
+}
