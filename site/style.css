@@ -39,6 +39,13 @@
   .deli * { animation: none !important; transition: none !important }
 }
 
+/* The look lets a pressed button keep its own colors in high contrast. Ours would then be half ours
+   and half the theme's, so they all take the theme's, and a ring shows which are pressed. */
+@media (forced-colors: active) {
+  .deli button[aria-pressed="true"] { forced-color-adjust: auto; outline: 0.25rem solid Highlight; outline-offset: 0; color: ButtonText }
+  .deli button[aria-pressed="true"]:focus-visible { outline-style: double }
+}
+
 .advice {
   display: grid;
   place-items: center;

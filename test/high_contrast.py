@@ -61,6 +61,14 @@ def expect_solid_stars(tab, counts):
     assert solid == [star < count for count in counts for star in range(3)], solid
 
 
+def expect_ringed(tab, *names):
+    """A glow or a fill would be lost, so an outline has to show what's lit, clamped or switched on."""
+    ringed = tab.call("""() => [...document.querySelectorAll("button:not(:focus)")]
+      .filter(button => getComputedStyle(button).outlineStyle != "none")
+      .map(button => button.ariaLabel ?? button.querySelector("b").textContent)""")
+    assert ringed == list(names), ringed
+
+
 def check_the_bench(tab, screen):
     tab.visit(screen)
     tab.click("Open the shop", "Clamp the bacon")
@@ -74,6 +82,7 @@ def check_the_bench(tab, screen):
     tab.click("Weigh 1", "Taste", "Weigh 1")
     tab.wait(1)
     expect_readable(tab, "No. 2", "Tasted", "Mm, good ham!", "Will refuse: too light")
+    expect_ringed(tab, "Sound", "No. 2", "Clamp the ham")
     tab.click("Pause")
     tab.wait(1)
     expect_readable(tab, "Back to work")

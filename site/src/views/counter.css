@@ -111,6 +111,10 @@ li.leaving { animation: leave 0.45s 1.55s ease-in forwards }
 @keyframes leave { to { width: 0; opacity: 0; translate: -5rem } }
 @keyframes pop { from { opacity: 0; scale: 1.3 } }
 
+@media (forced-colors: active) {
+  .bar i { background: ButtonText }
+}
+
 @media (width < 900px) {
   ol { height: 15.3rem; margin: 0 }
   .person { height: 4.2rem; margin-top: 1.45rem }
