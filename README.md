@@ -9,6 +9,7 @@ been tried in Chromium.
 
     stet run --watch    # serves it at http://127.0.0.1:8080, with Node 22.15 or later
     stet test           # a few of the tests need Chromium
+    stet test --scripts # also runs test/, which needs Python 3.10 or later
     stet prove
 
 ## How to play
@@ -112,8 +113,13 @@ many different weights as there are slices, and any four 6 mm slices in a row mu
   what each button and key does, and that the clock keeps time and stops for Pause. Every tolerance
   that can be printed is read back, and so is every ticket on the page through one week. Chromium
   checks that the controls fit the two screens, with its own fonts.
+- **That the stars are the ones you earned.** They're read back without color, on each side of every
+  goal of the week.
+- **That words can be read.** On both screens, one script follows the speech bubbles frame by frame for
+  two minutes of a Monday. Another measures the contrast of the words in Chromium's light and dark
+  forced colors, leaving out drawings and faded controls. No real contrast theme has been tried.
 
-No test listens to the sounds or watches the animations.
+No test listens to the sounds, or checks how the animations look.
 
 ### What the slicer suits
 
@@ -146,7 +152,8 @@ No test listens to the sounds or watches the animations.
 - The second completes the sale. Each parcel is priced by its own food to the nearest cent, and the
   tip is worked out on their sum. That serves one customer, and passes over each earlier number
   that's still waiting once, bag or no bag.
-- Someone who walks out pays nothing, and their bag becomes scraps at once, as "Left behind".
+- Someone who walks out pays nothing, and their bag becomes scraps at once, as "Left behind". Wrap
+  doesn't warn of a bag that will be left behind.
 - The checklist, Wrap's warning, the "suits" list and the advice go by unfilled items. Of two, the
   checklist and the advice take the one whose food is on the scale, else the one that's clamped, else
   the first. If both foods are on the scale, they take the one that was put there first.
@@ -163,13 +170,18 @@ No test listens to the sounds or watches the animations.
   nothing, when the scale is empty, nobody is waiting or the lit customer has had theirs.
 - It's free, fills no item, offends nobody and clears no grudge. The slice counts as scraps at the
   usual cost, which the receipt lists as "Tastes".
-
-In two places the ticket for tastes met an older rule, which was kept. The owner may want to look:
-
-- **There's no taste during a wrap,** though a taste needs no free hands. The slices on the scale are
+- There's no taste during a wrap, though a taste needs no free hands. The slices on the scale are
   then a parcel, and nothing changes a parcel during its wrap.
-- **A tip still stops at 40%.** An early taste gives all ten seconds, even if that's more patience than
+- A tip stops at 40%. An early taste gives all ten seconds, even if that's more patience than
   the customer came with. Until they're back under that, their bar is full and they tip 40%.
+
+### What can be seen
+
+- Nothing covers what customers say, whether they're coming in, waiting or leaving.
+- An earned star is solid, and an unearned one is hollow.
+- In high contrast, all the words and buttons take the theme's colors, light or dark. A ring marks the
+  lit ticket, the clamped piece, the chosen day and the Sound button while it's on.
+- A sale doesn't scroll the line, even if the ticket that's lit next is out of view.
 
 ### Where the brief was silent
 
@@ -186,12 +198,14 @@ In two places the ticket for tastes met an older rule, which was kept. The owner
 - When a piece runs out, the rest of the run is dropped. The next piece needs clamping, but no wipe.
 - Nobody walks out while their parcel is being wrapped.
 - The door shuts at three, and the day ends when the last customer has gone.
+- Trying a day again brings new customers, unless the address has a seed.
 - A reload loses the day in play. Only the best takings and the sound switch are saved.
 
 ## The code
 
 In site/src, `rules/` has no vars or views, `game.stet` holds the day that's being played, `art/`
-has the drawings, and `views/` has the controls.
+has the drawings, and `views/` has the controls. The scripts in test/ drive Chromium themselves, since
+Stet's page tests can't stop an animation partway or force colors.
 
 The page uses Stet's look, icons, dialog, shortcuts and data table. It leaves out toasts, which would
 cover the controls of a running game, and tooltips, which wait for a resting pointer. Speech bubbles

@@ -1,5 +1,5 @@
-import test_tabs { css, wait }
-import ./playing { cut, open_shop, sign }
+import test_tabs { css, open_tab, wait }
+import ./playing { cut, open_shop, sign, wait_for_closing }
 
 with test_tabs
 
@@ -125,4 +125,15 @@ test "a ticket's bar shows the share of its patience that's left" {
   // That leaves 73.8 of 78 seconds.
   wait(4300ms)
   expect (tab.attribute(css("#customer-1 .bar i"), "style") else "").contains("width: 94%")
+}
+
+test "trying a day again brings new customers, unless the address has a seed" {
+  set_time_limit(120s)
+  (address, is_the_same) = each(("/", false), ("/?seed=6", true))
+  tab = open_tab(address)
+  tickets = tab.texts(css(".ticket"))
+  for button in ["Sound", "Open the shop"] { tab.click(button) }
+  wait_for_closing(tab)
+  tab.click("Try Monday again")
+  expect (tab.texts(css(".ticket")) == tickets) == is_the_same
 }

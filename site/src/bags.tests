@@ -100,6 +100,16 @@ test "a bag becomes scraps as its owner walks out, and the receipt says it was l
   expect tab.texts(css("tbody tr"))[0] == "Ham 1 0 g 94 g 1,215 g 1,309 g"
 }
 
+test "Wrap doesn't warn of a bag that will be left behind" {
+  set_time_limit(120s)
+  tab = open_with_ham_weighed()
+  tab.set_frame_rate(2)
+  expect becomes_true(90s, () => tab.texts(css("#customer-2 .patience")) == ["1 s"])
+  expect tab.texts(css(".wrap small")) == ["Goes in their bag"]
+  wrap(tab)
+  expect tab.texts(css("#customer-2 .stamp")) == ["Walked out"] and sign(tab)[2] == "94 g"
+}
+
 test "Tuesday's opening screen explains bags" {
   tab = open_tab("/")
   expect not tab.has_text(css(".opening"), "bag")

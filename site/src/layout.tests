@@ -154,3 +154,16 @@ test "the buttons show under a receipt that lists every kind of scrap" {
   expect tab.count(css(".receipt .part")) == 7
   expect_on_screen(tab, css(".summary button"))
 }
+
+test "a sale doesn't scroll the line back to the ticket that's lit next" {
+  set_time_limit(120s)
+  tab = open_day(:saturday, seed: 6)
+  tab.resize(390, 800)
+  tab.press("shift+n")
+  cut(tab, "ham", 6)
+  tab.press("a")
+  wrap(tab)
+  expect tab.count(css("#customer-5 .paid")) == 1
+  expect tab.attribute(css("#customer-1 .ticket"), "aria-pressed") == "true"
+  expect tab.bounding_box(css("#customer-1 .ticket")).x < 0.0
+}
