@@ -82,9 +82,9 @@ them. They count time in tenths of a second, and don't rule out a crash.
 - **Orders stay within the slicer's range** (`rules/day.stet`). Any thickness that a ticket asks for is
   on the dial, and any slice count is on the keypad. That a ticket's weight can be hit is only tested,
   and it may take more than one run.
-- **The slicer suits just the tickets that it could fill** (`rules/forecast.stet`). Given a slice, it
-  lists exactly the tickets that the rule below says. That this is the slice that falls next, and that
-  the page prints the list, is only tested.
+- **The slicer lists just the tickets that it could fill** (`rules/forecast.stet`). A waiting ticket is
+  listed exactly when more of a given slice would fit an unfilled item, as "What the slicer suits" says.
+  That this is the slice that falls next, and that the page prints the list, is only tested.
 
 ### What's checked as the game runs
 
@@ -172,8 +172,8 @@ No test listens to the sounds, or checks how the animations look.
   usual cost, which the receipt lists as "Tastes".
 - There's no taste during a wrap, though a taste needs no free hands. The slices on the scale are
   then a parcel, and nothing changes a parcel during its wrap.
-- A tip stops at 40%. An early taste gives all ten seconds, even if that's more patience than
-  the customer came with. Until they're back under that, their bar is full and they tip 40%.
+- A tip stops at 40%. An early taste gives all ten seconds, even if that's more patience than the
+  customer came with. Until they're back under that, their bar is full and they tip 40%.
 
 ### What can be seen
 
