@@ -167,7 +167,9 @@ pub fn Shop.weigh_all(edit self, tray: TrayNumber) {
   if @is_scale_free() { @stock.weigh_all(tray) }
 }
 
-pub fn Shop.can_put_back(self) -> Bool { @is_scale_free() and @stock.tray_for_top_slice() is not none }
+pub fn Shop.can_put_back(self) -> Bool {
+  @is_scale_free() and @stock.tray_for_top_slice() is not none
+}
 
 pub fn Shop.put_back(edit self) {
   if @is_scale_free() { @stock.put_back() }
