@@ -199,3 +199,25 @@ test "the advice says to swap a slice only when there's a tray for it" {
   tab.click("Scrap tray 1")
   expect advice_on(tab) == with_a_tray and tab.is_enabled("Put 1 back")
 }
+
+test "the advice leads through an item by count, and a wrap stays with its customer" {
+  tab = open_shop()
+  tab.click(css("#customer-3 .ticket"))
+  tab.click("Clamp the bacon")
+  expect advice_on(tab) == "Press the number of slices that No. 3 still needs."
+  tab.click("Cut 5")
+  while tab.count(css(".contents")) == 0 {
+    expect advice_on(tab) == "The slicer stops by itself. Look along the line for more of the same."
+    wait(100ms)
+  }
+
+  wait(4s)
+  tab.click("Weigh all of tray 1")
+  expect tab.texts(css("output")) == ["97 g"]
+  tab.click(css(".wrap"))
+  tab.click(css("#customer-1 .ticket"))
+  expect advice_on(tab) == "The slicer can cut for the next ticket while you wrap."
+  expect tab.is_visible("For Quinn, No. 3") and tab.texts(css(".digits")) == ["03"]
+  wait(3s)
+  expect tab.count(css("#customer-3 .paid")) == 1 and tab.texts(css(".digits")) == ["01"]
+}

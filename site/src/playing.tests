@@ -46,3 +46,5 @@ pub fn wait_for_closing(tab: BrowserTab) {
   tab.set_frame_rate(2)
   wait(5m)
 }
+
+pub fn wait_until_open_for(time: Duration, opened: Moment) { wait(opened + time - Clock.now()) }

@@ -1,5 +1,7 @@
 import test_tabs { BrowserTab, becomes_true, css, wait }
-import ../playing { cut, open_day, open_shop, sign, wait_for_closing, wrap }
+import ../playing {
+  cut, open_day, open_shop, sign, wait_for_closing, wait_until_open_for, wipe_and_cut, wrap,
+}
 import ../rules/day { Day }
 import ../rules/filling { cuts_for }
 import ../rules/stock { Stock }
@@ -97,4 +99,74 @@ test "through a perfect day, an empty counter promises more customers only if th
   expect tab.texts(css(".receipt dt"))[0] == "Sales, {grams.with_commas()} g"
   expect tab.texts(css(".receipt dl:last-child dd")) == ["11", "0", "0"]
   expect tab.attribute(css(".stars"), "aria-label") == "3 of 3 stars"
+}
+
+test "someone who's passed over twice walks out 16 seconds early, and counts as one" {
+  set_time_limit(120s)
+  tab = open_shop()
+  opened = Clock.now()
+  cut(tab, "ham", 4)
+  tab.click("Weigh all of tray 1")
+  tab.click(css("#customer-2 .ticket"))
+  expect tab.texts(css("output")) == ["92 g"]
+  wrap(tab)
+  expect tab.attribute(css("#customer-1 svg"), "aria-label") == "Looking cross"
+  wipe_and_cut(tab, "bacon", 5)
+  tab.click("Weigh all of tray 1")
+  tab.click(css("#customer-3 .ticket"))
+  expect tab.texts(css("output")) == ["97 g"]
+  wrap(tab)
+
+  wait_until_open_for(61900ms, opened)
+  expect tab.attribute(css("#customer-1 svg"), "aria-label") == "Looking cross"
+  expect tab.texts(css("#customer-1 .stamp")) == []
+  wait_until_open_for(62s, opened)
+  expect tab.texts(css("#customer-1 .stamp")) == ["Walked out"]
+
+  wait_for_closing(tab)
+  rows = tab.texts(css(".receipt dl div"))
+  expect rows[0] == "Sales, 189 g $5.68"
+  expect rows[4..] == ["Served 2", "Walkouts 9", "Passed over 1"]
+  expect tab.texts(css("li:first-child > :is(b, span, small)"))
+    == ["1. Robin", "Walked out", "Passed by Nos. 2, 3"]
+}
+
+test "a whole piece can end as scraps, and the next one has a row of its own" {
+  set_time_limit(120s)
+  tab = open_shop()
+  tab.type("Dial", "12")
+  cut(tab, "bacon", 12)
+  tab.click("Weigh all of tray 1")
+  expect tab.texts(css("output")) == ["517 g"]
+  tab.click("Cut 12")
+  wait(10s)
+  expect tab.texts(css(".contents")) == ["3 × 6 mm bacon 76 g"]
+  expect tab.texts(css(".bacon .weight")) == ["637 g"]
+
+  wait_for_closing(tab)
+  expect tab.texts(css(".receipt dl div"))[2] == "Scraps, 608 g −$9.73"
+  expect tab.texts(css(".receipt .part"))
+    == ["Heels 15 g", "Dried out 76 g", "Left at closing 517 g"]
+  expect tab.texts(css("tbody tr")).filter(row => row.starts_with("Bacon"))
+    == ["Bacon 1 0 g 608 g 0 g 608 g", "Bacon 2 0 g 0 g 637 g 637 g"]
+}
+
+test "Saturday's door shuts at three, and no day follows it" {
+  set_time_limit(120s)
+  tab = open_day(:saturday, seed: 6)
+  opened = Clock.now()
+  tab.set_frame_rate(2)
+  wait(178s)
+  tab.set_frame_rate(10)
+  wait_until_open_for(179s, opened)
+  expect tab.texts(css(".clock")) == ["Saturday till 3:00 pm 2:55 pm"]
+  wait_until_open_for(180s, opened)
+  expect tab.texts(css(".clock")) == ["Door shut 3:00 pm"] and sign(tab)[..2] == ["6", "19"]
+
+  tab.set_frame_rate(2)
+  expect becomes_true(2m, () => sign(tab)[0] == "0")
+  expect tab.texts(css(".advice")) == ["That's everyone."] and tab.texts(css(".digits")) == ["--"]
+  wait_for_closing(tab)
+  expect tab.texts(css(".receipt dl div")).has("Walkouts 25")
+  expect tab.texts(css(".summary button")) == ["Try Saturday again"]
 }

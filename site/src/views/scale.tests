@@ -104,3 +104,28 @@ test "a slice that's put back too late has no time left, and dries out" {
   wait(200ms)
   expect sign(tab)[2] == "20 g"
 }
+
+test "Wrap warns of a refusal first, and then of passing people over, even during a wipe" {
+  tab = open_shop()
+  cut(tab, "bacon", 5)
+  tab.click("Weigh all of tray 1")
+  tab.click("Clamp the ham")
+  expect tab.is_visible("Wiping the blade…")
+  expect tab.texts(css(".wrap small")) == ["Will refuse: too light"]
+  tab.click(css("#customer-2 .ticket"))
+  expect tab.texts(css(".wrap small")) == ["Will refuse: wrong food"]
+  expect tab.texts(css(".checks li"))[0] == "Ham has bacon"
+  tab.click(css("#customer-3 .ticket"))
+  expect tab.texts(css(".wrap small")) == ["Passes over 2 people"]
+}
+
+test "with nothing else to warn of, Wrap says that your hands are busy until they aren't" {
+  tab = open_shop()
+  cut(tab, "bacon", 8)
+  tab.click("Weigh all of tray 1")
+  tab.click("Clamp the ham")
+  expect tab.is_visible("Wiping the blade…")
+  expect tab.texts(css(".wrap small")) == ["Your hands are busy"]
+  wait(5100ms)
+  expect tab.is_visible("Ham is ready") and tab.texts(css(".wrap")) == ["Wrap for No. 1"]
+}

@@ -1,5 +1,5 @@
-import test_tabs { BrowserTab, css, wait }
-import ../playing { cut, open_day }
+import test_tabs { BrowserTab, becomes_true, css, wait }
+import ../playing { cut, open_day, open_shop }
 
 with test_tabs
 
@@ -55,4 +55,26 @@ test "the slicer doesn't count a parcel that's being wrapped" {
   expect forecast_at(tab, 2) == "Next slice 11 g · suits nobody"
   expect forecast_at(tab, 5) == "Next slice 28 g · suits No. 3"
   expect tab.is_visible("Wrapping…") and tab.texts(css("output")) == ["61 g"]
+}
+
+fn wait_for_slices(tab: BrowserTab, count: Int) {
+  expect becomes_true(3s, () => tab.texts(css(".contents b")) == ["{count} × 2 mm bacon"])
+}
+
+test "Stop ends a run, and another number replaces what's left of one" {
+  tab = open_shop()
+  tab.click("Clamp the bacon")
+  tab.click("Cut 12")
+  wait_for_slices(tab, 2)
+  tab.click("Stop")
+  wait(3s)
+  expect tab.texts(css(".contents")) == ["2 × 2 mm bacon 39 g"]
+  expect tab.is_visible("Bacon is ready") and tab.texts(css(".bacon .weight")) == ["569 g"]
+
+  tab.click("Cut 12")
+  wait_for_slices(tab, 3)
+  tab.click("Cut 2")
+  wait(5s)
+  expect tab.texts(css(".contents")) == ["5 × 2 mm bacon 97 g"]
+  expect tab.is_visible("Bacon is ready") and tab.texts(css(".bacon .weight")) == ["511 g"]
 }

@@ -1,0 +1,28 @@
+import test_tabs { BrowserTab, css }
+import ./playing { cut, open_shop, wait_until_open_for, wrap }
+
+with test_tabs
+
+fn first_face(tab: BrowserTab) -> Text? { tab.attribute(css("#customer-1 svg"), "aria-label") }
+
+test "a wait makes someone restless, and then weary" {
+  set_time_limit(120s)
+  tab = open_shop()
+  opened = Clock.now()
+  for (time, mood) in [(42s, "content"), (44s, "restless"), (62s, "restless"), (64s, "weary")] {
+    wait_until_open_for(time, opened)
+    expect first_face(tab) == "Looking {mood}"
+  }
+}
+
+test "a sale pleases someone who was weary" {
+  set_time_limit(120s)
+  tab = open_shop()
+  opened = Clock.now()
+  cut(tab, "bacon", 8)
+  tab.click("Weigh all of tray 1")
+  wait_until_open_for(68s, opened)
+  expect first_face(tab) == "Looking weary"
+  wrap(tab)
+  expect first_face(tab) == "Looking pleased"
+}
