@@ -11,7 +11,7 @@ const wait_for_hands = "Wait until your hands are free."
 
 pub fn advice(shop: Shop, serving: Customer?) -> Text {
   if shop.is_over() { return "That's everyone." }
-  if serving is some(lit) and shop.is_scale_free() and lit.fault(shop.stock.scale) is none {
+  if serving is some(lit) and shop.is_scale_free() and shop.refusal(lit) is none {
     next = if shop.can_wrap(lit.number) { "Wrap it." } else { wait_for_hands }
     return "That fits No. {lit.number}'s ticket. {next}"
   }
@@ -37,7 +37,7 @@ pub fn advice(shop: Shop, serving: Customer?) -> Text {
 // What's wrong with the parcel, or none if there's nothing that more slices can't put right.
 fn about_parcel(shop: Shop, customer: Customer) -> Text? {
   (order, parcel) = (shop.item_in_hand(customer), shop.stock.scale)
-  refusal = try customer.fault(parcel)
+  refusal = try shop.refusal(customer)
   is_about_food = refusal is :wrong_food | :mixed_foods | :already_bagged
   fault = if is_about_food { refusal } else { try lasting_fault(order, parcel) }
   complaint = "{words.complaint(fault)} for No. {customer.number}."

@@ -50,7 +50,7 @@ fn check_advice(shop: Shop) {
   customer = shop.line.customers[0]
   (order, said) = (shop.item_in_hand(customer), advice(shop, customer))
   if said.contains("Wrap it") {
-    expect order.fault(shop.stock.scale) is none and customer.fault(shop.stock.scale) is none
+    expect order.fault(shop.stock.scale) is none and shop.refusal(customer) is none
     expect shop.can_wrap(1)
   }
 
@@ -89,8 +89,7 @@ test "whatever the advice says to cut, weigh or wrap can end in a sale" (
       for _ in 0..attempt.weighed {
         shop.weigh_one(attempt.tray)
         check_advice(shop)
-        if shop.line.customers[0].needs_bag()
-            and shop.line.customers[0].fault(shop.stock.scale) is none {
+        if shop.needs_bag(shop.line.customers[0]) and shop.refusal(shop.line.customers[0]) is none {
           shop.wrap(1)
           pass(edit shop, 25)
         }

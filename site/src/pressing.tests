@@ -59,7 +59,7 @@ fn try_advice(shop: Shop, lit: Customer) -> List<(Text, Bool)> {
 fn random_move(shop: Shop, edit rng: Rng) -> Move {
   first = shop.line.waiting().first() else return :run(0)
   match rng.below(24) {
-    0 => :clamp(first.unfilled()[0].food)
+    0 => :clamp(shop.unfilled(first)[0].food)
     1..=7 => :set_dial(2 + rng.below(11))
     8..=14 => :run(1)
     15..=16 => :run(rng.below(13))
@@ -103,7 +103,7 @@ test "whatever the advice says to press is there, and enabled" {
 test "the advice says that a parcel fits exactly when it does, and isn't being wrapped" {
   set_time_limit(120s)
   play_at_random((shop, lit) => {
-    fits = lit.fault(shop.stock.scale) is none and shop.wrapping_for() is none
+    fits = shop.refusal(lit) is none and shop.wrapping_for() is none
     expect advice(shop, lit).starts_with("That fits No. {lit.number}'s ticket.") == fits
   })
 }

@@ -91,7 +91,9 @@ fn give(edit shop: Shop, number: Int, food: Food, grams: Int) {
   wrap(edit shop, number)
 }
 
-fn bags(shop: Shop) -> List<Int> { shop.line.customers.map(customer => weigh(customer.bag)) }
+fn bags(shop: Shop) -> List<Int> {
+  shop.line.customers.map(customer => weigh(shop.bag_of(customer)))
+}
 
 fn grudges(shop: Shop) -> List<List<Int>> { shop.line.customers.map(c => c.passed_over_by) }
 
@@ -152,7 +154,7 @@ test "someone who's passed over keeps their bag, and doesn't tip" {
 
 fn expect_refusal(edit shop: Shop, fault: Fault) {
   wait_for_the_line(edit shop)
-  expect shop.line.customers[1].fault(shop.stock.scale) == fault
+  expect shop.refusal(shop.line.customers[1]) == fault
   wrap(edit shop, 2)
   expect shop.log.last()?.happening == :refused(2, fault)
 }

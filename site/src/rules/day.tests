@@ -107,7 +107,7 @@ fn plan(shop: Shop, order: Order) -> List<Thickness>? {
 
 // Plays each item's plan on the real slicer, and says whether No. 1 bought the parcels.
 fn is_served(edit shop: Shop) -> Bool {
-  for order in shop.line.customers[0].unfilled() {
+  for order in shop.unfilled(shop.line.customers[0]) {
     cuts = plan(shop, order) else return false
     for thickness in cuts {
       shop.set_dial(thickness)

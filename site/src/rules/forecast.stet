@@ -65,7 +65,7 @@ fn slices_to_reach(limit: Tolerance, parcel: [Slice], slice: Slice) -> Int {
 spec fn could_be_supplied(customer: Customer, shop: Shop, slice: Slice) -> Bool {
   opaque
   any item in customer.person.ticket.items {
-    (every bagged in customer.bag { bagged.food != item.food }) and any count: Int {
+    (every bagged in shop.bag_of(customer) { bagged.food != item.food }) and any count: Int {
       fits_with(item, [], slice, count)
         or (shop.chore is not some(:wrapping(_))
           and fits_with(item, shop.stock.scale, slice, count))
@@ -90,7 +90,7 @@ pub fn suited(shop: Shop, slice: Slice) -> List<Int> {
 fn suits(customer: Customer, shop: Shop, slice: Slice) -> Bool {
   claim result == could_be_supplied(customer, shop, slice)
 
-  customer.unfilled().any(item => {
+  shop.unfilled(customer).any(item => {
     slices_needed(item, [], slice) is not none
       or (shop.is_scale_free() and slices_needed(item, shop.stock.scale, slice) is not none)
   })

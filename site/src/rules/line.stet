@@ -3,7 +3,7 @@ import ./clock { seconds }
 import ./food { cents_for }
 import ./order { Fault, Order }
 import ./piece { Slice, weigh }
-import ./ticket { Ticket, is_bagged }
+import ./ticket { Ticket }
 
 // The patience that someone loses each time they're passed over.
 pub const offense = seconds(8)
@@ -16,15 +16,23 @@ const top_tip_percent = 40
 
 pub data Person { name: Text, looks: Int, ticket: Ticket, patience: Int }
 
-// A buyer leaves with the parcel that completed the sale, and with their bag if they have one.
-pub type Status = waiting | served(parcel: List<Slice>) | walked_out
+// What a buyer left with: the parcel that completed the sale, and any that had waited in their bag.
+pub data Sale { bag: List<Slice>, parcel: List<Slice> }
+
+pub spec fn Sale.is_of(self, bag: [Slice], parcel: [Slice]) -> Bool {
+  identical(@bag[..], bag) and identical(@parcel[..], parcel)
+}
+
+pub type Status = waiting | served(Sale) | walked_out
+
+// What becomes of a wrapped parcel.
+pub type Verdict = refused(Fault) | bagged | bought
 
 pub type Customer {
   pub readonly key number: Int,
   pub readonly person: Person,
   pub readonly patience_left: Int,
   pub readonly status: Status = :waiting,
-  pub readonly bag: List<Slice> = [],
   pub readonly passed_over_by: List<Int> = [],
   pub readonly has_tasted: Bool = false,
 }
@@ -32,39 +40,30 @@ pub type Customer {
   claim @patience_left <= @person.patience + Int(@has_tasted) * seconds(10)
   claim if @status is :walked_out { @patience_left <= 0 }
   // A ticket is sold whole or not at all.
-  claim if @status is :served(parcel) { @person.ticket.is_filled_by(@bag, parcel) }
-  claim if @status is :walked_out { @bag.size == 0 }
-  // A bag holds a fitting parcel for one item of two.
-  claim if @bag.size > 0 {
-    @person.ticket.items.size == 2 and any item in @person.ticket.items { item.is_met_by(@bag) }
-  }
+  claim if @status is :served(sale) { @person.ticket.is_filled_by(sale.bag, sale.parcel) }
 
 pub fn Customer.is_waiting(self) -> Bool { @status is :waiting }
 
 pub fn Customer.is_offended(self) -> Bool { not @passed_over_by.is_empty() }
 
-pub fn Customer.fault(self, parcel: [Slice]) -> Fault? { @person.ticket.fault(@bag, parcel) }
-
-pub fn Customer.unfilled(self) -> List<Order> {
-  @person.ticket.items.filter(item => not is_bagged(item, @bag))
-}
-
-// Whether the next parcel that they take would go in a bag, and not complete a sale.
-pub fn Customer.needs_bag(self) -> Bool { @person.ticket.items.size == 2 and @bag.is_empty() }
-
 pub spec fn Customer.copies_bought(self, slice: Slice) -> Int {
-  if @status is :served(parcel) { @bag.count_of(slice) + parcel.count_of(slice) } else { 0 }
+  :served(sale) = @status else return 0
+  sale.bag.count_of(slice) + sale.parcel.count_of(slice)
 }
 
 pub fn Customer.grams_bought(self) -> Int {
-  if @status is :served(parcel) { weigh(@bag) + weigh(parcel) } else { 0 }
+  if @status is :served(sale) { weigh(sale.bag) + weigh(sale.parcel) } else { 0 }
 }
 
 pub fn Customer.cents_paid(self) -> Int {
   // A buyer pays for each item's parcel to the nearest cent, and nobody else pays at all.
-  claim if @status is :served(parcel) {
+  claim if @status is :served(sale) {
     result == @person.ticket.items.sum(item => {
-      if item.is_met_by(parcel) { cents_due(item, parcel) } else { cents_due(item, @bag) }
+      if item.is_met_by(sale.parcel) {
+        cents_due(item, sale.parcel)
+      } else {
+        cents_due(item, sale.bag)
+      }
     })
   } else {
     result == 0
@@ -72,7 +71,7 @@ pub fn Customer.cents_paid(self) -> Int {
 
   claim result >= 0
 
-  if @status is :served(parcel) { price(@bag) + price(parcel) } else { 0 }
+  if @status is :served(sale) { price(sale.bag) + price(sale.parcel) } else { 0 }
 }
 
 spec fn cents_due(item: Order, parcel: [Slice]) -> Int {
@@ -113,7 +112,7 @@ pub type Line { pub readonly customers: List<Customer> }
     }
   }
   // Nobody loses their place or has their order changed, and whoever has left is never touched.
-  // Nothing goes into or out of a filled bag, unless its owner walks out. No taste is forgotten.
+  // No taste is forgotten.
   claim every method { @carries_on(old self) }
 
 pub spec fn Line.carries_on(self, earlier: Line) -> Bool {
@@ -121,9 +120,6 @@ pub spec fn Line.carries_on(self, earlier: Line) -> Bool {
     identical(@customers[i].person, was.person)
       and (was.status is :waiting or identical(@customers[i], was))
       and (@customers[i].has_tasted or not was.has_tasted)
-      and (was.bag.size == 0
-        or identical(@customers[i].bag, was.bag)
-        or @customers[i].status is :walked_out)
   }
 }
 
@@ -161,7 +157,6 @@ pub fn Line.join(edit self, take person: Person) -> Int {
     and identical(newcomer.person, person)
     and newcomer.status is :waiting
     and newcomer.patience_left == person.patience
-    and newcomer.bag.is_empty()
     and newcomer.passed_over_by.is_empty()
     and not newcomer.has_tasted
   claim every slice: Slice { @copies_bought(slice) == old @copies_bought(slice) }
@@ -171,23 +166,20 @@ pub fn Line.join(edit self, take person: Person) -> Int {
   number
 }
 
-// Hands over a parcel. Returns why it was refused, or none if it was bagged or bought.
-pub fn Line.offer(edit self, number: Int, parcel: [Slice]) -> Fault? {
+// Offers a parcel to someone who has this in their bag. Only a sale changes the line.
+pub fn Line.offer(edit self, number: Int, bag: [Slice], parcel: [Slice]) -> Verdict {
   require @is_waiting(number)
-  spec ticket = (old @customers)[number - 1].person.ticket
-  spec bag = (old @customers)[number - 1].bag
-  spec is_sale = ticket.is_filled_by(bag, parcel)
-  claim (result is none) == ticket.accepts(bag, parcel)
-  claim if result is some(fault) {
-    ticket.is_fair_complaint(fault, bag, parcel) and identical(self, old self)
-  }
-
+  proved require @customers[number - 1].person.ticket.allows_bag(bag)
+  spec asked = (old @customers)[number - 1].person.ticket
+  spec is_sale = asked.is_filled_by(bag, parcel)
+  claim (result is :refused(_)) == not asked.accepts(bag, parcel)
+  claim if result is :refused(fault) { asked.is_fair_complaint(fault, bag, parcel) }
+  claim if result is :bagged { bag.size == 0 and asked.allows_bag(parcel) }
+  claim (result is :bought) == is_sale
   claim if is_sale {
-    @customers[number - 1].status is :served(bought)
-      and identical(bought[..], parcel)
-      and identical(@customers[number - 1].bag, bag)
-  } else if result is none {
-    @is_waiting(number) and bag.size == 0 and identical(@customers[number - 1].bag[..], parcel)
+    @customers[number - 1].status is :served(sale) and sale.is_of(bag, parcel)
+  } else {
+    identical(self, old self)
   }
 
   claim every slice: Slice {
@@ -195,10 +187,9 @@ pub fn Line.offer(edit self, number: Int, parcel: [Slice]) -> Fault? {
     @copies_bought(slice) == old @copies_bought(slice) + gained
   }
 
-  // Nobody else is served or sent away, or has their bag touched.
+  // Nobody else is served or sent away.
   claim every i, was in old @customers {
-    was.number == number
-      or (identical(@customers[i].status, was.status) and identical(@customers[i].bag, was.bag))
+    was.number == number or identical(@customers[i].status, was.status)
   }
 
   // A sale offends everyone who's still waiting with an earlier number, and nobody else.
@@ -213,15 +204,12 @@ pub fn Line.offer(edit self, number: Int, parcel: [Slice]) -> Fault? {
     }
   }
 
-  if @customers[number - 1].fault(parcel) is some(fault) { return fault }
-  if @customers[number - 1].needs_bag() {
-    @customers[number - 1].bag = parcel
-  } else {
-    @customers[number - 1].status = :served(parcel)
-    @customers = @customers.map(customer => after_sale_to(number, customer))
-  }
-
-  none
+  ticket = @customers[number - 1].person.ticket
+  if ticket.fault(bag, parcel) is some(fault) { return :refused(fault) }
+  if ticket.needs_bag(bag) { return :bagged }
+  @customers[number - 1].status = :served(Sale { bag, parcel })
+  @customers = @customers.map(customer => after_sale_to(number, customer))
+  :bought
 }
 
 fn after_sale_to(buyer: Int, customer: Customer) -> Customer {
@@ -259,8 +247,13 @@ pub fn Line.give_taste(edit self, number: Int) {
   @customers[number - 1].patience_left += taste_patience
 }
 
-// Lets one tick go by. Whoever is `attended` can see their parcel being wrapped, so they stay.
-pub fn Line.wait(edit self, attended: Int?) {
+// Lets one tick go by, and returns the numbers of those who walk out. Whoever is `attended` can see
+// their parcel being wrapped, so they stay.
+pub fn Line.wait(edit self, attended: Int?) -> List<Int> {
+  claim every number: Int {
+    result.has(number) == (old @is_waiting(number) and not @is_waiting(number))
+  }
+
   // Waiting offends nobody, and nobody leaves while they have patience.
   claim @customers.size == old @customers.size
   claim every i, was in old @customers {
@@ -276,7 +269,7 @@ pub fn Line.wait(edit self, attended: Int?) {
         and (if leaves {
           @customers[i].status is :walked_out
         } else {
-          @customers[i].status is :waiting and identical(@customers[i].bag, was.bag)
+          @customers[i].status is :waiting
         })
     } else {
       identical(@customers[i], was)
@@ -285,12 +278,14 @@ pub fn Line.wait(edit self, attended: Int?) {
 
   claim every slice: Slice { @copies_bought(slice) == old @copies_bought(slice) }
 
+  numbers = @waiting().map(customer => customer.number)
   @customers = @customers.map(customer => after_tick(customer, attended == customer.number))
+  numbers.filter(number => not @is_waiting(number))
 }
 
 fn after_tick(customer: Customer, is_attended: Bool) -> Customer {
   if not customer.is_waiting() { return customer }
   patience_left = customer.patience_left - 1
   if patience_left > 0 or is_attended { return Customer { ..customer, patience_left } }
-  Customer { ..customer, patience_left, status: :walked_out, bag: [] }
+  Customer { ..customer, patience_left, status: :walked_out }
 }

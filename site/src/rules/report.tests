@@ -12,7 +12,7 @@ type Habit = in_turn | combining
 
 // The next item to cut for someone, which is the food on the blade if they want that.
 fn next_item(shop: Shop, customer: Customer) -> Order? {
-  var items = customer.unfilled()
+  var items = shop.unfilled(customer)
   if customer.number == shop.wrapping_for() {
     items.retain(item => item.fault(shop.stock.scale) is not none)
   }
@@ -163,12 +163,12 @@ test "however a day is played, its receipt agrees with the parcels and the piece
   shop = play_whims(day, seed, whims)
   var bought = List<Slice>(), parcel_count = 0
   for customer in shop.line.customers {
-    if customer.status is :served(parcel) {
-      parcels = [customer.bag, parcel].filter(heap => not heap.is_empty())
+    if customer.status is :served(sale) {
+      parcels = [sale.bag, sale.parcel].filter(heap => not heap.is_empty())
       items = customer.person.ticket.items
       expect parcels.size == items.size
       expect items.all(item => parcels.count(heap => item.fault(heap) is none) == 1)
-      bought.extend(customer.bag + parcel)
+      bought.extend(sale.bag + sale.parcel)
       parcel_count += parcels.size
     }
   }

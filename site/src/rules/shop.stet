@@ -9,6 +9,8 @@ import ./piece { Slice }
 import ./slicer { Run, Slicer, Thickness, thickest }
 import ./stock { Stock, TrayNumber, fresh, tray_count }
 
+part shop/bags
+
 // How long a slice lasts on a tray.
 pub const shelf_life = seconds(25)
 
@@ -69,10 +71,11 @@ pub type Shop {
   }
   // The slices that count as sold are the very ones in the customers' parcels.
   claim every slice: Slice { @stock.sold.count_of(slice) == @line.copies_bought(slice) }
-  // The bags that the stock counts are the very ones that waiting customers have.
-  claim every number, bag in @stock.bags { @line.is_waiting(number) and bag.size > 0 }
-  claim every customer in @line.customers {
-    if customer.status is :waiting { identical(@stock.bag(customer.number), customer.bag[..]) }
+  // Only someone who's waiting has a bag, and it holds a fitting parcel for one item of their two.
+  claim every number, bag in @stock.bags {
+    @line.is_waiting(number)
+      and bag.size > 0
+      and @line.customers[number - 1].person.ticket.allows_bag(bag)
   }
   // The tastes in the scraps come to exactly one slice for each customer who has had one.
   claim @stock.slices_tasted() == @line.tasters()
@@ -197,9 +200,9 @@ pub fn Shop.ticks_until_dry(self, tray: TrayNumber) -> Int {
 // foods there, the lower one counts.
 pub fn Shop.item_in_hand(self, customer: Customer) -> Order {
   claim customer.person.ticket.items.has(result)
-  claim every slice in customer.bag { slice.food != result.food }
+  claim every slice in @bag_of(customer) { slice.food != result.food }
 
-  items = customer.unfilled()
+  items = @unfilled(customer)
   for slice in @stock.scale {
     if items.first_where(item => item.food == slice.food) is some(weighed) { return weighed }
   }
@@ -238,35 +241,37 @@ spec fn Shop.has_wrapped_for(self, number: Int, time: Int) -> Bool {
 spec fn Shop.supplies(self, number: Int, time: Int) -> Bool {
   if not @has_wrapped_for(number, time) { return false }
   customer = @line.customers[number - 1]
-  customer.person.ticket.accepts(customer.bag, @stock.scale)
+  customer.person.ticket.accepts(@stock.bag(number), @stock.scale)
 }
 
 // Whether it also completes their ticket.
 spec fn Shop.sells_to(self, number: Int, time: Int) -> Bool {
   if not @has_wrapped_for(number, time) { return false }
   customer = @line.customers[number - 1]
-  customer.person.ticket.is_filled_by(customer.bag, @stock.scale)
+  customer.person.ticket.is_filled_by(@stock.bag(number), @stock.scale)
 }
 
 // A bag is filled only by a first accepted parcel, with what was weighed. It then stays as it is,
-// unless its owner walks out, when all of it goes into the scraps.
+// until its owner buys it, or walks out and all of it goes into the scraps.
 spec fn Shop.has_kept_the_bags(self, earlier: Shop) -> Bool {
   every i, was in earlier.line.customers {
     is_bagging = earlier.supplies(was.number, @now) and not earlier.sells_to(was.number, @now)
-    bag = if is_bagging { earlier.stock.scale } else { was.bag }
-    if @line.customers[i].status is :walked_out {
-      every slice in bag { @stock.has_scrapped(slice, :left_behind) }
-    } else {
-      identical(@line.customers[i].bag, bag)
+    bag = if is_bagging { earlier.stock.scale[..] } else { earlier.stock.bag(was.number) }
+    match @line.customers[i].status {
+      :waiting => identical(@stock.bag(was.number), bag)
+      :served(sale) => was.status is :served(_) or identical(sale.bag[..], bag)
+      :walked_out => every slice in bag { @stock.has_scrapped(slice, :left_behind) }
     }
   }
 }
 
-// Someone is served exactly when a wrap completes their ticket, and gets what was weighed.
+// Someone is served exactly when a wrap completes their ticket, and gets their bag and what was
+// weighed.
 spec fn Shop.has_served_just_the_buyer(self, earlier: Shop) -> Bool {
   every i, was in earlier.line.customers {
     if earlier.sells_to(was.number, @now) {
-      @line.customers[i].status is :served(parcel) and identical(parcel, earlier.stock.scale)
+      @line.customers[i].status is :served(sale)
+        and sale.is_of(earlier.stock.bag(was.number), earlier.stock.scale)
     } else {
       was.status is :served(_) or @line.customers[i].status is not :served(_)
     }
@@ -331,7 +336,7 @@ spec fn Shop.has_logged_only_fair_complaints(self, earlier: Shop) -> Bool {
       earlier.chore == :wrapping(number)
         and earlier.line.customers[number - 1].person.ticket.is_fair_complaint(
           fault,
-          earlier.line.customers[number - 1].bag,
+          earlier.stock.bag(number),
           earlier.stock.scale,
         )
     }
@@ -446,23 +451,6 @@ fn Shop.work_on_chore(edit self) {
   }
 }
 
-fn Shop.hand_over(edit self, number: Int) {
-  proved require @chore is none
-  claim @stock.scale.is_empty() and @stock.only_scrapped_as(:refused, old @stock)
-  claim identical(@stock.trays, old @stock.trays)
-
-  if @line.offer(number, @stock.scale) is some(fault) {
-    @stock.scrap_scale(:refused)
-    @note(:refused(number, fault))
-  } else if @line.is_waiting(number) {
-    @stock.bag_scale(number)
-    @note(:bagged(number))
-  } else {
-    @stock.sell(number)
-    @note(:bought(number))
-  }
-}
-
 fn Shop.dry_slices(edit self) {
   // The trays lose just the slices that were cut 25 seconds ago or more.
   claim every i, slices in @stock.trays {
@@ -475,65 +463,6 @@ fn Shop.dry_slices(edit self) {
   scraps_before = @stock.scraps.size
   @stock.scrap_dried(@now - shelf_life)
   if @stock.scraps.size > scraps_before { @note(:dried_out) }
-}
-
-fn Shop.keep_customers_waiting(edit self) {
-  claim @has_logged_no_complaint(old self)
-  claim identical(self, Shop { ..old self, stock: @stock, line: @line, log: @log })
-  claim @stock.has_only_lost_bags(old @stock)
-  claim @line.carries_on(old @line) and @line.customers.size == old @line.customers.size
-  claim @line.has_same_tasters(old @line)
-  claim every i, was in old @line.customers {
-    @line.customers[i].passed_over_by == was.passed_over_by
-      and @line.customers[i].patience_left == was.patience_left - Int(was.status is :waiting)
-  }
-
-  // Only someone whose parcel is being wrapped stays on with no patience left.
-  claim every i, was in old @line.customers {
-    if was.status is :waiting {
-      customer = @line.customers[i]
-      stays = customer.patience_left > 0 or @chore == :wrapping(was.number)
-      if stays {
-        customer.status is :waiting and identical(customer.bag, was.bag)
-      } else {
-        customer.status is :walked_out
-          and every slice in was.bag { @stock.has_scrapped(slice, :left_behind) }
-      }
-    }
-  }
-
-  numbers = @line.waiting().map(customer => customer.number)
-  @line.wait(@wrapping_for())
-  scrap_bags_left_behind(edit @stock, @line)
-  for number in numbers {
-    if not @line.is_waiting(number) { @note(:walked_out(number)) }
-  }
-}
-
-// This number's bag is as it was if they're waiting, and otherwise all of it is in the scraps.
-spec fn is_bag_settled(number: Int, line: Line, stock: Stock, earlier: Stock) -> Bool {
-  if line.is_waiting(number) {
-    return identical(stock.bags.get(number), earlier.bags.get(number))
-  }
-
-  not stock.bags.has(number)
-    and every slice in earlier.bag(number) { stock.has_scrapped(slice, :left_behind) }
-}
-
-fn scrap_bags_left_behind(edit stock: Stock, line: Line) {
-  claim stock.has_only_lost_bags(old stock)
-  claim every number: Int { is_bag_settled(number, line, stock, old stock) }
-
-  owners = stock.bags.keys()
-  for at, owner in owners {
-    invariant every number: Int {
-      is_bag_settled(number, line, stock, old stock)
-        or (owners[at..].has(number)
-          and identical(stock.bags.get(number), (old stock).bags.get(number)))
-    }
-
-    if not line.is_waiting(owner) { stock.scrap_bag(owner) }
-  }
 }
 
 fn Shop.let_customers_in(edit self) {

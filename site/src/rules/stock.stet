@@ -20,7 +20,7 @@ pub table Waste | label: Str {
 pub data Scrap { slice: Slice, reason: Waste }
 
 // A piece's id is its position in `pieces`. The last slice of a tray or the scale is the top one.
-// A bag is found by its customer's number.
+// A bag is found by its customer's number, and shop/bags.stet says when it comes and goes.
 pub type Stock {
   seed: Int,
   pub readonly pieces: List<Piece>,
@@ -66,6 +66,10 @@ pub type Stock {
       id < @pieces.size and @pieces[id].starting_grams == was.starting_grams
     }
   }
+  // Nothing goes into or out of a filled bag. It can only leave whole.
+  claim every method {
+    every number, bag in old @bags { not @bags.has(number) or identical(@bag(number), bag[..]) }
+  }
 
 // How many slices just like this one there are, wherever they've got to.
 pub spec fn Stock.copies_of(self, slice: Slice) -> Int {
@@ -104,10 +108,6 @@ pub spec fn Stock.has_scrapped(self, slice: Slice, reason: Waste) -> Bool {
 }
 
 pub spec fn Stock.slices_tasted(self) -> Int { @scraps.count(scrap => scrap.reason == :tasted) }
-
-pub spec fn Stock.bag(self, number: Int) -> [Slice] {
-  if @bags.get(number) is some(bag) { bag[..] } else { [] }
-}
 
 pub spec fn Stock.is_bench_clear(self) -> Bool {
   @scale.size == 0 and @bags.size == 0 and every tray in @trays { tray.size == 0 }
@@ -262,6 +262,11 @@ pub fn Stock.put_back(edit self) {
   if @scale.pop() is some(slice) { @trays[tray].push(slice) }
 }
 
+// The slices in this customer's bag, which are none if they have no bag.
+pub fn Stock.bag(self, number: Int) -> [Slice] {
+  if @bags.get(number) is some(bag) { bag[..] } else { [] }
+}
+
 spec fn Stock.has_same_bags_but(self, number: Int, earlier: Stock) -> Bool {
   every other: Int {
     other == number or identical(@bags.get(other), earlier.bags.get(other))
@@ -296,10 +301,29 @@ pub spec fn Stock.has_only_lost_bags(self, earlier: Stock) -> Bool {
     and identical(self, Stock { ..earlier, bags: @bags, scraps: @scraps })
 }
 
-pub fn Stock.scrap_bag(edit self, number: Int) {
+// This number's bag is gone, and all that was in it is in the scraps.
+spec fn Stock.has_scrapped_bag(self, number: Int, earlier: Stock) -> Bool {
+  not @bags.has(number)
+    and every slice in earlier.bag(number) { @has_scrapped(slice, :left_behind) }
+}
+
+// These customers' bags, if they have any, have been left behind.
+pub fn Stock.scrap_bags(edit self, numbers: [Int]) {
   claim @has_only_lost_bags(old self)
-  claim not @bags.has(number) and @has_same_bags_but(number, old self)
-  claim every slice in old @bag(number) { @has_scrapped(slice, :left_behind) }
+  claim every number: Int {
+    if numbers.has(number) {
+      @has_scrapped_bag(number, old self)
+    } else {
+      identical(@bags.get(number), (old @bags).get(number))
+    }
+  }
+
+  for number in numbers { @scrap_bag(number) }
+}
+
+fn Stock.scrap_bag(edit self, number: Int) {
+  claim @has_only_lost_bags(old self)
+  claim @has_scrapped_bag(number, old self) and @has_same_bags_but(number, old self)
 
   bag = @bags.swap_remove(number) else return
   @scraps.append(bag.map(slice => Scrap { slice, reason: :left_behind }))

@@ -56,7 +56,7 @@ test "each bag is sold or scrapped by itself, and none dries out" {
   expect stock.scale.is_empty() and stock.scraps.is_empty()
   stock.cut(:cheese, 4, 0)
   stock.weigh_all(0)
-  stock.scrap_bag(2)
+  stock.scrap_bags([2])
   stock.sell(7)
   expect stock.scraps.map(scrap => (scrap.slice.food, scrap.reason)) == [(:bacon, :left_behind)]
   expect stock.sold.map(slice => slice.food) == [:ham, :cheese] and stock.bags.keys() == [4]

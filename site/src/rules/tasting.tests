@@ -118,8 +118,8 @@ test "a taste leaves a bag alone, and fills no item" {
   expect weigh(shop.stock.scale) == 40 and patiences(shop)[0] == 570
   shop.give_taste(1)
   taster = shop.line.customers[0]
-  expect taster.patience_left == 670 and weigh(taster.bag) == 118
-  expect taster.unfilled().map(item => item.food) == [:ham] and Totals(shop).takings() == -60
+  expect taster.patience_left == 670 and weigh(shop.bag_of(taster)) == 118
+  expect shop.unfilled(taster).map(item => item.food) == [:ham] and Totals(shop).takings() == -60
 }
 
 test "no taste comes out of a parcel that's being wrapped" {

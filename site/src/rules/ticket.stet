@@ -7,6 +7,11 @@ import ./piece { Slice }
 pub data Ticket { items: List<Order> }
   where items.size == 1 or (items.size == 2 and items[0].food != items[1].food)
 
+// A bag holds nothing, or a fitting parcel for one item of two.
+pub spec fn Ticket.allows_bag(self, bag: [Slice]) -> Bool {
+  bag.size == 0 or (@items.size == 2 and any item in @items { item.is_met_by(bag) })
+}
+
 // Whether the parcel fits an item whose food isn't in the bag yet.
 pub spec fn Ticket.accepts(self, bag: [Slice], parcel: [Slice]) -> Bool {
   any item in @items {
@@ -53,5 +58,12 @@ pub fn Ticket.fault(self, bag: [Slice], parcel: [Slice]) -> Fault? {
 }
 
 fn Ticket.item_of(self, food: Food) -> read Order? { @items.first_where(item => item.food == food) }
+
+pub fn Ticket.unfilled(self, bag: [Slice]) -> List<Order> {
+  @items.filter(item => not is_bagged(item, bag))
+}
+
+// Whether the next parcel that's accepted would go in the bag, and not complete a sale.
+pub fn Ticket.needs_bag(self, bag: [Slice]) -> Bool { @items.size == 2 and bag.is_empty() }
 
 pub fn is_bagged(item: Order, bag: [Slice]) -> Bool { bag.any(slice => slice.food == item.food) }

@@ -39,6 +39,8 @@ pub view Counter() {
 }
 
 view Ticket(customer: Customer) {
+  live bag = game.shop.bag_of(customer)
+
   <button
     class="plain ticket"
     aria-pressed={game.picked?.number == customer.number}
@@ -47,10 +49,7 @@ view Ticket(customer: Customer) {
   >
     <b class="number">"No. {customer.number}"</b>
     for item in customer.person.ticket.items {
-      <Item
-        item={item}
-        bagged_grams={if is_bagged(item, customer.bag) { weigh(customer.bag) } else { none }}
-      />
+      <Item item={item} bagged_grams={if is_bagged(item, @bag) { weigh(@bag) } else { none }}/>
     }
     match customer.status {
       :waiting => <Patience customer={customer}/>

@@ -100,9 +100,9 @@ fn reading(measure: Measure, slices: [Slice]) -> Text {
 }
 
 view WrapButton(customer: Customer) {
-  live fault = customer.fault(@parcel)
+  live fault = game.shop.refusal(customer)
   live ahead = game.waiting.count(other => other.number < customer.number)
-  live is_rude = @ahead > 0 and not customer.needs_bag()
+  live is_rude = @ahead > 0 and not game.shop.needs_bag(customer)
 
   <button
     class="wrap"
@@ -120,7 +120,7 @@ view WrapButton(customer: Customer) {
       <small>"Passes over {@ahead.with_noun("person", "people")}"</small>
     } else if game.shop.is_changing_food() {
       <small>"Your hands are busy"</small>
-    } else if customer.needs_bag() {
+    } else if game.shop.needs_bag(customer) {
       <small>"Goes in their bag"</small>
     }
   </button>
