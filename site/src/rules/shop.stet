@@ -14,6 +14,7 @@ import ./line { Customer, Line }
 import ./order { Fault, Order }
 import ./piece { Slice }
 import ./slicer { Run, Slicer, Thickness, thickest }
+import ./stated
 import ./stock { Stock, TrayNumber, fresh, tray_count }
 
 part shop/moves, shop/tick, shop/bags, shop/tick_specs, shop/displays
@@ -61,7 +62,7 @@ pub type Shop {
   claim every a: Slice {
     every b: Slice {
       if @stock.copies_of(a) > 0 and @stock.copies_of(b) > 0 and a.food != b.food {
-        (a.cut_at - b.cut_at).abs() >= seconds(5)
+        (a.cut_at - b.cut_at).abs() >= stated.food_change_ticks()
       }
     }
   }
@@ -69,7 +70,8 @@ pub type Shop {
   claim @chore_began <= @now
   claim every slice: Slice {
     if @stock.copies_of(slice) > 0 {
-      slice.cut_at <= @now and slice.cut_at + seconds(5) <= @soonest_change_from(slice.food)
+      slice.cut_at <= @now
+        and slice.cut_at + stated.food_change_ticks() <= @soonest_change_from(slice.food)
     }
   }
   // There's always enough of each food for a slice at any setting of the dial.

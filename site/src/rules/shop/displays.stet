@@ -18,8 +18,10 @@ pub fn Shop.ticks_to_change(self, food: Food) -> Int {
 pub fn Shop.ticks_until_dry(self, tray: TrayNumber) -> Int {
   spec slices = @stock.trays[tray]
   claim result >= 0
-  claim result == 0 or every slice in slices { @now + result - slice.cut_at <= seconds(25) }
-  claim slices.size == 0 or any slice in slices { @now + result - slice.cut_at >= seconds(25) }
+  claim result == 0
+    or every slice in slices { @now + result - slice.cut_at <= stated.shelf_life_ticks() }
+  claim slices.size == 0
+    or any slice in slices { @now + result - slice.cut_at >= stated.shelf_life_ticks() }
 
   // A slice that comes back from the scale can be past its time already.
   oldest = @stock.trays[tray].map(slice => slice.cut_at).min() else @now

@@ -22,14 +22,15 @@ pub fn Shop.tick(edit self) {
 
   // No slice is left on a tray past its time.
   claim old @is_over() or every tray in @stock.trays {
-    every slice in tray { @now - slice.cut_at < seconds(25) }
+    every slice in tray { @now - slice.cut_at < stated.shelf_life_ticks() }
   }
 
   // Waiting costs one tick of patience, and being passed over costs eight seconds more.
   claim every i, was in old @line.customers {
     slights = @line.customers[i].passed_over_by.size - was.passed_over_by.size
     has_waited = was.status is :waiting and @line.customers[i].status is not :served(_)
-    @line.customers[i].patience_left == was.patience_left - Int(has_waited) - slights * seconds(8)
+    @line.customers[i].patience_left
+      == was.patience_left - Int(has_waited) - slights * stated.offense_ticks()
   }
 
   if @is_over() { return }
@@ -71,7 +72,7 @@ fn Shop.stroke(edit self, food: Food) {
 
 fn Shop.work_on_chore(edit self) {
   // The blade comes clean after four seconds of wiping, and not before.
-  spec is_wiped = old @chore == :wiping and old @now >= old @chore_began + seconds(4)
+  spec is_wiped = old @chore == :wiping and old @now >= old @chore_began + stated.wipe_ticks()
   claim if is_wiped { @slicer.residue is none } else { @slicer.residue == old @slicer.residue }
 
   claim @has_kept_at_the_chore(old self)
@@ -87,7 +88,7 @@ fn Shop.work_on_chore(edit self) {
   claim @has_logged_only_fair_complaints(old self)
   claim every i, was in old @line.customers {
     slights = @line.customers[i].passed_over_by.size - was.passed_over_by.size
-    @line.customers[i].patience_left == was.patience_left - slights * seconds(8)
+    @line.customers[i].patience_left == was.patience_left - slights * stated.offense_ticks()
   }
 
   chore = @chore else return
@@ -105,7 +106,7 @@ fn Shop.work_on_chore(edit self) {
 fn Shop.dry_slices(edit self) {
   // The trays lose just the slices that were cut 25 seconds ago or more.
   claim every i, slices in @stock.trays {
-    identical(slices[..], fresh((old @stock.trays)[i], @now - seconds(25)))
+    identical(slices[..], fresh((old @stock.trays)[i], @now - stated.shelf_life_ticks()))
   }
 
   claim @stock.has_same_slices(old @stock)

@@ -3,7 +3,7 @@
 part of shop
 
 spec fn Shop.has_wrapped_for(self, number: Int, time: Int) -> Bool {
-  @chore == :wrapping(number) and time >= @chore_began + 25
+  @chore == :wrapping(number) and time >= @chore_began + stated.wrap_ticks()
 }
 
 // Whether a parcel for this number is wrapped by that time, and fits an item that they still need.
@@ -68,7 +68,10 @@ spec fn Shop.has_run_the_slicer(self, earlier: Shop) -> Bool {
   food = was.food else return true
   if was.slices_to_cut == 0 or earlier.chore is some(:wiping | :clamping) { return true }
   if earlier.stock.tray_for(food, was.thickness) is none { return true }
-  if was.stroke < 7 { return @slicer == Slicer { ..was, stroke: was.stroke + 1 } }
+  if was.stroke + 1 < stated.stroke_ticks() {
+    return @slicer == Slicer { ..was, stroke: was.stroke + 1 }
+  }
+
   any slice: Slice {
     @stock.copies_of(slice) > earlier.stock.copies_of(slice)
       and slice.food == food
@@ -81,9 +84,9 @@ spec fn Shop.has_run_the_slicer(self, earlier: Shop) -> Bool {
 spec fn Shop.has_kept_at_the_chore(self, earlier: Shop) -> Bool {
   spent = @now - earlier.chore_began
   match earlier.chore {
-    some(:wiping) if spent >= seconds(4) => @chore == :clamping
-    some(:clamping) if spent >= seconds(1) => @chore is none
-    some(:wrapping(_)) if spent >= 25 => @chore is none
+    some(:wiping) if spent >= stated.wipe_ticks() => @chore == :clamping
+    some(:clamping) if spent >= stated.clamp_ticks() => @chore is none
+    some(:wrapping(_)) if spent >= stated.wrap_ticks() => @chore is none
     else => @chore == earlier.chore
       and @chore_began == earlier.chore_began
       and identical(@stock.scale, earlier.stock.scale)
@@ -93,7 +96,7 @@ spec fn Shop.has_kept_at_the_chore(self, earlier: Shop) -> Bool {
 // A parcel that's wrapped and not accepted goes into the scraps, down to the last slice.
 spec fn Shop.has_scrapped_any_refusal(self, earlier: Shop) -> Bool {
   number = earlier.wrapping_for() else return true
-  @now < earlier.chore_began + 25
+  @now < earlier.chore_began + stated.wrap_ticks()
     or earlier.supplies(number, @now)
     or every slice in earlier.stock.scale { @stock.has_scrapped(slice, :refused) }
 }
