@@ -49,24 +49,7 @@ fn Shop.keep_customers_waiting(edit self) {
   claim @stock.has_only_lost_bags(old @stock)
   claim @line.carries_on(old @line) and @line.customers.size == old @line.customers.size
   claim @line.has_same_tasters(old @line)
-  claim every i, was in old @line.customers {
-    @line.customers[i].passed_over_by == was.passed_over_by
-      and @line.customers[i].patience_left == was.patience_left - Int(was.status is :waiting)
-  }
-
-  // Only someone whose parcel is being wrapped stays on with no patience left.
-  claim every i, was in old @line.customers {
-    if was.status is :waiting {
-      (customer, bag) = (@line.customers[i], old @stock.bag(was.number))
-      stays = customer.patience_left > 0 or @chore == :wrapping(was.number)
-      if stays {
-        customer.status is :waiting and identical(@stock.bag(was.number), bag)
-      } else {
-        customer.status is :walked_out
-          and every slice in bag { @stock.has_scrapped(slice, :left_behind) }
-      }
-    }
-  }
+  claim @has_only_waited(old self) and @has_lost_just_the_impatient(old self)
 
   walkouts = @line.wait(@wrapping_for())
   @stock.scrap_bags(walkouts)

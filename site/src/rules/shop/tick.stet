@@ -5,33 +5,11 @@ part of shop
 pub fn Shop.tick(edit self) {
   claim if old @is_over() { identical(self, old self) } else { @now == old @now + 1 }
   claim if @is_over() and not old @is_over() { @stock.is_bench_clear() }
-  claim @is_over() or @has_run_the_slicer(old self)
-  claim @is_over() or @has_kept_at_the_chore(old self)
-  claim @line.carries_on(old @line)
-  claim @has_kept_the_bags(old self)
-  claim @has_served_just_the_buyer(old self)
-  claim @has_offended_just_those_ahead(old self)
-  claim @has_scrapped_any_refusal(old self)
-  claim @has_logged_only_fair_complaints(old self)
-  claim every i in old @line.customers.size..@line.customers.size {
-    @line.customers[i].status is :waiting and @line.customers[i].passed_over_by.is_empty()
-  }
-
-  // Only a move gives anyone a taste.
-  claim @line.has_same_tasters(old @line)
-
-  // No slice is left on a tray past its time.
-  claim old @is_over() or every tray in @stock.trays {
-    every slice in tray { @now - slice.cut_at < stated.shelf_life_ticks() }
-  }
-
-  // Waiting costs one tick of patience, and being passed over costs eight seconds more.
-  claim every i, was in old @line.customers {
-    slights = @line.customers[i].passed_over_by.size - was.passed_over_by.size
-    has_waited = was.status is :waiting and @line.customers[i].status is not :served(_)
-    @line.customers[i].patience_left
-      == was.patience_left - Int(has_waited) - slights * stated.offense_ticks()
-  }
+  claim @is_over() or (@has_run_the_slicer(old self) and @has_kept_at_the_chore(old self))
+  claim old @is_over() or @has_only_fresh_slices()
+  claim @has_dealt_fairly(old self)
+  claim @has_cost_patience(old self, 1)
+  claim @has_only_calm_newcomers(old self)
 
   if @is_over() { return }
   @now += 1
@@ -39,6 +17,8 @@ pub fn Shop.tick(edit self) {
   @work_on_chore()
   @dry_slices()
   @keep_customers_waiting()
+  prove @has_cost_patience(old self, 1)
+  prove @has_logged_only_fair_complaints(old self)
   @let_customers_in()
   if @is_over() { @clear_the_bench() }
 }
@@ -78,17 +58,13 @@ fn Shop.work_on_chore(edit self) {
   claim @has_kept_at_the_chore(old self)
   claim @slicer == Slicer { ..old @slicer, residue: @slicer.residue }
   claim @stock.has_same_slices(old @stock)
-  claim @now == old @now and @line.carries_on(old @line)
-  claim @line.customers.size == old @line.customers.size
-  claim @line.has_same_tasters(old @line)
-  claim @has_kept_the_bags(old self)
-  claim @has_served_just_the_buyer(old self)
-  claim @has_offended_just_those_ahead(old self)
-  claim @has_scrapped_any_refusal(old self)
-  claim @has_logged_only_fair_complaints(old self)
+  claim @now == old @now and @line.customers.size == old @line.customers.size
+  claim @has_dealt_fairly(old self)
+  claim @has_cost_patience(old self, 0)
+
+  // Nobody walks out at this step.
   claim every i, was in old @line.customers {
-    slights = @line.customers[i].passed_over_by.size - was.passed_over_by.size
-    @line.customers[i].patience_left == was.patience_left - slights * stated.offense_ticks()
+    (@line.customers[i].status is :walked_out) == (was.status is :walked_out)
   }
 
   chore = @chore else return
@@ -109,7 +85,7 @@ fn Shop.dry_slices(edit self) {
     identical(slices[..], fresh((old @stock.trays)[i], @now - stated.shelf_life_ticks()))
   }
 
-  claim @stock.has_same_slices(old @stock)
+  claim @stock.has_same_slices(old @stock) and @has_logged_no_complaint(old self)
   claim identical(self, Shop { ..old self, stock: @stock, log: @log })
 
   scraps_before = @stock.scraps.size
@@ -123,9 +99,7 @@ fn Shop.let_customers_in(edit self) {
   claim @line.customers.size >= old @line.customers.size
   claim @line.has_same_tasters(old @line)
   claim every i, was in old @line.customers { identical(@line.customers[i], was) }
-  claim every i in old @line.customers.size..@line.customers.size {
-    @line.customers[i].status is :waiting and @line.customers[i].passed_over_by.is_empty()
-  }
+  claim @has_only_calm_newcomers(old self)
 
   while @arrivals.get(@line.customers.size) is some(arrival) and arrival.at <= @now {
     number = @line.join(arrival.person)
