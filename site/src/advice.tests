@@ -1,223 +1,47 @@
-import test_tabs { BrowserTab, css, wait }
-import ./playing { cut, open_day, open_shop }
+// Which item of a two-item ticket the advice goes by.
+import ./helpers/samples { asking_for, by_count, cut, serve, shop_with }
+import ./rules/food { Food }
 
-with test_tabs
-
-fn says(tab: BrowserTab, text: Str) -> Bool { tab.has_text(css(".advice"), text) }
-
-test "the advice leads a newcomer through their first order" {
-  tab = open_shop()
-  expect says(tab, "No. 1 wants bacon.")
-  tab.click("Clamp the bacon")
-  tab.type("Dial", "9")
-  expect says(tab, "Set the dial to 1.5–3 mm for No. 1.")
-  tab.type("Dial", "4")
-  expect says(tab, "about 19 g will bring the scale to 151–199 g?")
-  tab.click("Cut 11")
-  wait(11s)
-  expect says(tab, "Weigh slices from tray 1")
-  tab.click("Weigh all of tray 1")
-  expect says(tab, "Too heavy for No. 1.")
-  tab.click("Put 1 back")
-  expect says(tab, "Wrap it.")
+fn ham_and_bacon() -> Shop {
+  shop_with([asking_for([by_count(:ham, 2), by_count(:bacon, 3)])])
 }
 
-test "the advice says why the slicer has stopped" {
-  tab = open_shop()
-  cut(tab, "ham", 1)
-  for thickness in ["5", "6", "12"] {
-    tab.type("Dial", thickness)
-    tab.click("Cut 1")
-    wait(1s)
-  }
+fn advice_for_first(shop: Shop) -> Text { advice(shop, shop.line.customers[0]) }
 
-  expect says(tab, "Every tray is taken.")
-  tab.click("Scrap tray 2")
-  for _ in 0..2 {
-    tab.click("Cut 12")
-    wait(10s)
-  }
+fn food_in_hand(shop: Shop) -> Food { shop.item_in_hand(shop.line.customers[0]).food }
 
-  expect says(tab, "The ham is down to its heel.") and not tab.is_disabled("Clamp the ham")
+test "of two items, the one on the scale counts, else the one that's clamped, else the first" {
+  var shop = ham_and_bacon()
+  cut(edit shop, :cheese, 1)
+  expect advice_for_first(shop).starts_with("No. 1 wants ham.")
+  shop.weigh_all(0)
+  expect food_in_hand(shop) == :ham and advice_for_first(shop).starts_with("Wrong food for No. 1.")
+  cut(edit shop, :bacon, 1)
+  expect food_in_hand(shop) == :bacon
+
+  shop.bin_scale()
+  shop.weigh_all(0)
+  cut(edit shop, :ham, 1)
+  expect advice_for_first(shop).starts_with("No. 1 wants bacon.")
+  shop.weigh_all(0)
+  expect food_in_hand(shop) == :bacon
+    and advice_for_first(shop).starts_with("Mixed foods for No. 1.")
 }
 
-test "the advice points out a slice that's too thick, while the parcel is still light" {
-  tab = open_shop()
-  tab.type("Dial", "10")
-  cut(tab, "bacon", 1)
-  tab.click("Weigh all of tray 1")
-  tab.type("Dial", "4")
-  expect says(tab, "Too thick for No. 1. Put some back")
+test "the advice passes by a bagged item, though its food is clamped or on the scale" {
+  var shop = ham_and_bacon()
+  cut(edit shop, :ham, 2)
+  serve(edit shop, 1)
+  cut(edit shop, :ham, 2)
+  expect advice_for_first(shop).starts_with("No. 1 wants bacon.")
+  shop.weigh_all(0)
+  expect food_in_hand(shop) == :bacon
+  expect advice_for_first(shop).starts_with("Already bagged for No. 1. Put some back")
 }
 
-// On this Tuesday, No. 1 wants four slices of ham that weigh 71–89 g.
-test "the advice doesn't ask for more slices than the ticket allows" {
-  tab = open_day(:tuesday, seed: 4)
-  tab.click("Clamp the ham")
-  expect says(tab, "How many slices of about 19 g")
-  tab.type("Dial", "2")
-  expect says(tab, "Slices of about 9 g won't fit No. 1's ticket. Turn the dial")
-}
-
-test "the advice doesn't ask for the slice that it has just had put back" {
-  tab = open_day(:tuesday, seed: 4)
-  cut(tab, "ham", 6)
-  for _ in 0..4 { tab.click("Weigh 1 from tray 1") }
-  expect says(tab, "Too heavy for No. 1. Put some back")
-  tab.click("Put 1 back")
-  expect says(tab, "More slices of about 24 g won't fit No. 1's ticket. Turn the dial")
-  tab.type("Dial", "2")
-  tab.click("Cut 1")
-  wait(1s)
-  expect says(tab, "Weigh slices from tray 2")
-  tab.click("Weigh 1 from tray 2")
-  expect says(tab, "Wrap it.")
-}
-
-test "the advice doesn't say to wrap until a wipe and a clamp are over" {
-  tab = open_shop()
-  cut(tab, "bacon", 8)
-  tab.click("Weigh all of tray 1")
-  tab.click("Clamp the ham")
-  for (activity, time) in [("Wiping the blade…", 4500ms), ("Clamping the ham…", 1s)] {
-    expect tab.is_visible(activity) and tab.is_disabled(css(".wrap"))
-    expect tab.texts(css(".advice"))
-      == ["That fits No. 1's ticket. Wait until your hands are free."]
-    wait(time)
-  }
-
-  expect says(tab, "Wrap it.") and tab.is_enabled(css(".wrap"))
-}
-
-fn advice_on(tab: BrowserTab) -> Text { tab.texts(css(".advice"))[0] }
-
-// This leaves the bacon narrower, and the dial at 1.5 mm.
-fn open_with_bacon_scrapped(count: Int) -> BrowserTab {
-  tab = open_shop()
-  cut(tab, "bacon", count)
-  tab.click("Scrap tray 1")
-  tab.type("Dial", "3")
-  tab
-}
-
-test "the advice says to press 12 when an order takes more than one run" {
-  tab = open_with_bacon_scrapped(12)
-  expect advice_on(tab)
-    == "Slices are about 12 g. Press 12, and more will be needed to bring the scale to 151–199 g."
-  tab.click("Cut 12")
-  wait(10s)
-  tab.click("Weigh all of tray 1")
-  expect tab.texts(css("output")) == ["129 g"]
-  expect advice_on(tab)
-    == "How many slices of about 10 g will bring the scale to 151–199 g? Press that number."
-}
-
-test "the advice still asks how many when twelve slices would do" {
-  expect advice_on(open_with_bacon_scrapped(11))
-    == "How many slices of about 13 g will bring the scale to 151–199 g? Press that number."
-}
-
-// One slice each at 2.5, 3 and 3.5 mm.
-fn take_every_tray(tab: BrowserTab) {
-  for layers in 5..=7 {
-    tab.type("Dial", "{layers}")
-    tab.click("Cut 1")
-    wait(1s)
-  }
-}
-
-test "the advice doesn't say to put back a slice that has no tray to go to" {
-  tab = open_shop()
-  cut(tab, "ham", 1)
-  tab.click("Weigh 1 from tray 1")
-  take_every_tray(tab)
-  expect tab.texts(css("output")) == ["20 g"] and tab.is_disabled("Put 1 back")
-  expect advice_on(tab) == "Wrong food for No. 1. Free a tray or scrap what's on the scale."
-  expect tab.is_enabled("Scrap what's on the scale")
-  tab.click("Scrap tray 1")
-  expect tab.is_enabled("Put 1 back")
-  expect advice_on(tab) == "Wrong food for No. 1. Put some back, or click another ticket."
-}
-
-fn open_with_fitting_parcel() -> BrowserTab {
-  tab = open_shop()
-  cut(tab, "bacon", 8)
-  tab.click("Weigh all of tray 1")
-  expect tab.texts(css("output")) == ["152 g"]
-  tab
-}
-
-test "a stalled slicer doesn't hide a parcel that fits, or say to weigh during its wrap" {
-  tab = open_with_fitting_parcel()
-  take_every_tray(tab)
-  tab.type("Dial", "8")
-  tab.click("Cut 1")
-  expect tab.is_visible("No tray is free")
-  expect advice_on(tab) == "That fits No. 1's ticket. Wrap it."
-  tab.click(css(".wrap"))
-  expect tab.is_disabled("Weigh 1 from tray 1") and tab.is_enabled("Scrap tray 1")
-  expect advice_on(tab) == "Every tray is taken. Scrap one, and the slicer will go on."
-  wait(3s)
-  expect advice_on(tab) == "Every tray is taken. Weigh or scrap one, and the slicer will go on."
-}
-
-test "a finished piece doesn't hide a parcel that fits" {
-  tab = open_with_fitting_parcel()
-  tab.type("Dial", "12")
-  tab.click("Cut 12")
-  wait(10s)
-  expect tab.is_visible("Nothing is clamped")
-  expect advice_on(tab) == "That fits No. 1's ticket. Wrap it."
-  tab.click(css(".wrap"))
-  expect advice_on(tab) == "The bacon is down to its heel. Wait until your hands are free."
-  wait(3s)
-  expect advice_on(tab) == "The bacon is down to its heel. There's a fresh piece in the case."
-}
-
-// No. 1 wants four slices of ham that weigh 71–89 g, and these are too thin to get there.
-test "the advice says to swap a slice only when there's a tray for it" {
-  (count, with_no_tray, with_a_tray) = each(
-    (
-      4,
-      "Too light for No. 1. Free a tray or scrap what's on the scale.",
-      "Too light. Swap a slice for a thicker one.",
-    ),
-    (
-      3,
-      "More slices of about 12 g won't fit No. 1's ticket. Turn the dial, or free a tray.",
-      "More slices of about 12 g won't fit No. 1's ticket. Turn the dial, or swap a slice.",
-    ),
-  )
-
-  tab = open_day(:tuesday, seed: 4)
-  tab.type("Dial", "2")
-  cut(tab, "ham", count)
-  tab.click("Weigh all of tray 1")
-  take_every_tray(tab)
-  tab.type("Dial", "2")
-  expect advice_on(tab) == with_no_tray and tab.is_disabled("Put 1 back")
-  tab.click("Scrap tray 1")
-  expect advice_on(tab) == with_a_tray and tab.is_enabled("Put 1 back")
-}
-
-test "the advice leads through an item by count, and a wrap stays with its customer" {
-  tab = open_shop()
-  tab.click(css("#customer-3 .ticket"))
-  tab.click("Clamp the bacon")
-  expect advice_on(tab) == "Press the number of slices that No. 3 still needs."
-  tab.click("Cut 5")
-  while tab.count(css(".contents")) == 0 {
-    expect advice_on(tab) == "The slicer stops by itself. Look along the line for more of the same."
-    wait(100ms)
-  }
-
-  wait(4s)
-  tab.click("Weigh all of tray 1")
-  expect tab.texts(css("output")) == ["97 g"]
-  tab.click(css(".wrap"))
-  tab.click(css("#customer-1 .ticket"))
-  expect advice_on(tab) == "The slicer can cut for the next ticket while you wrap."
-  expect tab.is_visible("For Quinn, No. 3") and tab.texts(css(".digits")) == ["03"]
-  wait(3s)
-  expect tab.count(css("#customer-3 .paid")) == 1 and tab.texts(css(".digits")) == ["01"]
+test "the advice doesn't send you to another ticket when there's only one" {
+  var shop = ham_and_bacon()
+  cut(edit shop, :cheese, 1)
+  shop.weigh_all(0)
+  expect advice_for_first(shop) == "Wrong food for No. 1. Put some back."
 }

@@ -1,5 +1,5 @@
 import test_tabs { css, open_tab, wait }
-import ./playing { cut, open_shop, sign, wait_for_closing }
+import ./helpers/page_steps { cut, open_shop, sign, wait_for_closing }
 
 with test_tabs
 

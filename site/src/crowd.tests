@@ -1,5 +1,5 @@
 import test_tabs { BrowserTab, css }
-import ./playing { cut, open_shop, wait_until_open_for, wrap }
+import ./helpers/page_steps { cut, open_shop, wait_until_open_for, wrap }
 
 with test_tabs
 

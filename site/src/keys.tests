@@ -1,5 +1,5 @@
 import test_tabs { css, wait }
-import ./playing { open_shop }
+import ./helpers/page_steps { open_shop }
 
 with test_tabs
 

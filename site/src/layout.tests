@@ -1,6 +1,6 @@
 // These need a real browser's layout.
 import test_tabs { BrowserTab, css, open_tab, wait }
-import ./playing { cut, open_day, open_shop, wait_for_closing, wipe_and_cut, wrap }
+import ./helpers/page_steps { cut, open_day, open_shop, wait_for_closing, wipe_and_cut, wrap }
 
 with test_tabs
 

@@ -1,5 +1,5 @@
 import test_tabs { css, open_tab }
-import ./playing { cut, open_shop, wait_for_closing, wrap }
+import ./helpers/page_steps { cut, open_shop, wait_for_closing, wrap }
 
 with test_tabs
 

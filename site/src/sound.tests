@@ -1,5 +1,5 @@
 import test_tabs { css, open_tab }
-import ./playing { cut, open_shop, wrap }
+import ./helpers/page_steps { cut, open_shop, wrap }
 
 test "the sound stays off after a reload" with test_tabs {
   tab = open_tab("/")

@@ -1,5 +1,5 @@
-import ./filling { cuts_for }
-import ./samples { all_orders, asking_for, cut, pass }
+import ../helpers/cut_planner { cuts_for }
+import ../helpers/samples { all_orders, asking_for, cut, pass }
 import ./shop { Shop }
 import ./slicer { Thickness }
 import ./stock { Stock }

@@ -1,4 +1,4 @@
-import ./samples { slices, wanting }
+import ../helpers/samples { slices, wanting }
 
 // Each of them wants one slice of ham.
 fn line_of(patiences: [Int]) -> Line {

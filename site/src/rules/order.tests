@@ -1,4 +1,4 @@
-import ./samples { by_count, slices }
+import ../helpers/samples { by_count, slices }
 
 test "a weight is accepted at both ends of its range, and refused a gram outside" {
   order = Order { food: :ham, tolerances: [Tolerance { measure: :weight, low: 90, high: 110 }] }

@@ -1,8 +1,8 @@
+import ../helpers/samples { cut, pass, serve, shop_with, slices, wanting }
 import ./line { Customer }
 import ./move { Move }
 import ./order { Order }
 import ./piece { Piece, Slice }
-import ./samples { cut, pass, serve, shop_with, slices, wanting }
 import ./slicer { Run, Thickness }
 
 // These tests play whole days with a clerk who judges weights perfectly, at a person's pace.

@@ -1,6 +1,6 @@
+import ../helpers/samples { cut, pass, serve, shop_with, wanting }
 import ./move { Move }
 import ./piece { weigh }
-import ./samples { cut, pass, serve, shop_with, wanting }
 
 test "a clean blade only needs clamping, and a change of food needs wiping first" {
   var shop = shop_with([])

@@ -1,4 +1,4 @@
-import ./samples { by_count, slices }
+import ../helpers/samples { by_count, slices }
 
 fn ham_and_bacon() -> Ticket { Ticket { items: [by_count(:ham, 2), by_count(:bacon, 3)] } }
 

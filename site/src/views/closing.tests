@@ -1,9 +1,9 @@
 import test_tabs { BrowserTab, becomes_true, css, wait }
-import ../playing {
+import ../helpers/cut_planner { cuts_for }
+import ../helpers/page_steps {
   cut, open_day, open_shop, sign, wait_for_closing, wait_until_open_for, wipe_and_cut, wrap,
 }
 import ../rules/day { Day }
-import ../rules/filling { cuts_for }
 import ../rules/stock { Stock }
 
 with test_tabs

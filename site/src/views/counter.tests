@@ -1,8 +1,8 @@
 import test_tabs { css, wait }
-import ../playing { cut, open_day, open_shop, wipe_and_cut, wrap }
+import ../helpers/page_steps { cut, open_day, open_shop, wipe_and_cut, wrap }
+import ../helpers/samples { all_orders }
 import ../rules/day { Day }
 import ../rules/order { Measure, Order, Tolerance }
-import ../rules/samples { all_orders }
 
 // Reads a line such as "Cut 1.5–3 mm" as a player would, with none of the code that wrote it.
 fn read_tolerance(line: Str) -> Tolerance? {

@@ -1,5 +1,5 @@
 import test_tabs { css, wait }
-import ../playing { cut, open_shop, sign, wrap }
+import ../helpers/page_steps { cut, open_shop, sign, wrap }
 
 with test_tabs
 

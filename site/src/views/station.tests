@@ -1,5 +1,5 @@
 import test_tabs { BrowserTab, becomes_true, css, wait }
-import ../playing { cut, open_day, open_shop }
+import ../helpers/page_steps { cut, open_day, open_shop }
 
 with test_tabs
 

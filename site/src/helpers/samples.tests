@@ -1,12 +1,12 @@
 // Orders and parcels that several files' tests use.
-import ./day { Arrival, Day }
-import ./food { Food }
-import ./line { Person }
-import ./order { Order, Tolerance }
-import ./piece { Slice }
-import ./shop { Shop }
-import ./slicer { Run }
-import ./ticket { Ticket }
+import ../rules/day { Arrival, Day }
+import ../rules/food { Food }
+import ../rules/line { Person }
+import ../rules/order { Order, Tolerance }
+import ../rules/piece { Slice }
+import ../rules/shop { Shop }
+import ../rules/slicer { Run }
+import ../rules/ticket { Ticket }
 
 pub fn slices(food: Food, thickness: Int, weights: [Int]) -> List<Slice> {
   weights.map(grams => Slice { piece_id: 0, food, thickness, grams, depth: 0.0, cut_at: 0 })

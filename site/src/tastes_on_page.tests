@@ -1,6 +1,6 @@
-// What the page shows of a taste. rules/tasting.tests has the cases that need an exact tick.
+// What the page shows of a taste. rules/tastes_by_tick.tests has the cases that need an exact tick.
 import test_tabs { BrowserTab, css, wait }
-import ./playing { cut, open_shop, sign, wait_for_closing, wipe_and_cut, wrap }
+import ./helpers/page_steps { cut, open_shop, sign, wait_for_closing, wipe_and_cut, wrap }
 
 with test_tabs
 

@@ -6,7 +6,7 @@
 //
 // At 2 mm, the ham's first four slices weigh 94 g, and the bacon's first six weigh 114 g.
 import test_tabs { BrowserTab, becomes_true, css, open_tab }
-import ./playing { cut, open_day, sign, wait_for_closing, wipe_and_cut, wrap }
+import ./helpers/page_steps { cut, open_day, sign, wait_for_closing, wipe_and_cut, wrap }
 
 with test_tabs
 

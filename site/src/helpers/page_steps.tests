@@ -7,7 +7,7 @@
 // The bacon weighs 608 g, and its 2 mm slices weigh 19, 20, 20, 19, 19, 19, 18, 18, 18, 18, 17, 17…
 // The ham weighs 1,197 g, and its 2 mm slices weigh 20, 23, 23, 26, 26…
 import test_tabs { BrowserTab, css, open_tab, wait }
-import ./rules/day { Day }
+import ../rules/day { Day }
 
 pub fn open_shop() -> BrowserTab { open_day(:monday, seed: 6) }
 

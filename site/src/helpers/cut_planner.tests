@@ -1,8 +1,8 @@
 // Works out how to set the dial for an order, as a player who knew every weight could.
-import ./order { Order }
-import ./piece { Piece, Slice }
+import ../rules/order { Order }
+import ../rules/piece { Piece, Slice }
+import ../rules/slicer { Thickness, thickest, thinnest }
 import ./samples { slices }
-import ./slicer { Thickness, thickest, thinnest }
 
 // The thickness of each slice in a run that fills the order with none to spare. The dial is turned
 // at most once, and `next` takes over if the piece runs out.

@@ -1,10 +1,10 @@
 // Reads the advice all through days of random play, and tries each thing that it says to press.
 import random { Rng }
 import ./advice { advice }
+import ./helpers/samples { pass }
 import ./rules/day { Day }
 import ./rules/line { Customer }
 import ./rules/move { Move }
-import ./rules/samples { pass }
 import ./rules/shop { Shop }
 
 // Each phrase that the advice may have, and the moves that would be doing as it says.

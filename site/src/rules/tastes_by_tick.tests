@@ -1,10 +1,10 @@
-// Tastes, played to the tick on the days that ?seed=6 brings. playing.tests describes that Monday.
+// Tastes, played to the tick with ?seed=6. helpers/page_steps.tests describes that Monday.
+import ../helpers/samples { cut, pass, serve }
 import ./clock { seconds }
 import ./day { Day }
 import ./food { Food }
 import ./piece { weigh }
 import ./report { Totals, accounts, grams_wasted }
-import ./samples { cut, pass, serve }
 import ./shop { Shop }
 import ./slicer { Run }
 

@@ -3,13 +3,13 @@
 //   No. 1  cheese  1 slice
 //   No. 2  ham     88–112 g  2–3.5 mm  and bacon  4 slices  2–3 mm, with 90 s of patience
 //   No. 3  ham     88–112 g  2–3.5 mm
+import ../helpers/samples { asking_for, by_count, cut, pass, serve, shop_with, wanting }
 import ./clock { seconds }
 import ./day { Arrival }
 import ./food { Food }
 import ./order { Fault, Order, Tolerance }
 import ./piece { Piece, weigh }
 import ./report { Totals, accounts, grams_wasted }
-import ./samples { asking_for, by_count, cut, pass, serve, shop_with, wanting }
 import ./shop { Shop }
 
 // They come late enough for the first parcels to be cut beforehand.

@@ -1,11 +1,10 @@
 // Takes the advice at its word, on benches that a newcomer might have made.
 import ./advice { advice }
+import ./helpers/samples { pass, shop_with, slices }
 import ./rules/day { Day }
-import ./rules/food { Food }
 import ./rules/line { Person }
 import ./rules/order { Order }
 import ./rules/piece { Slice, weigh }
-import ./rules/samples { asking_for, by_count, cut, pass, serve, shop_with, slices }
 import ./rules/shop { Shop }
 import ./rules/slicer { Run, Thickness, longest_run }
 import ./rules/stock { TrayNumber }
@@ -96,48 +95,4 @@ test "whatever the advice says to cut, weigh or wrap can end in a sale" (
       }
     }
   }
-}
-
-fn ham_and_bacon() -> Shop {
-  shop_with([asking_for([by_count(:ham, 2), by_count(:bacon, 3)])])
-}
-
-fn advice_for_first(shop: Shop) -> Text { advice(shop, shop.line.customers[0]) }
-
-fn food_in_hand(shop: Shop) -> Food { shop.item_in_hand(shop.line.customers[0]).food }
-
-test "of two items, the one on the scale counts, else the one that's clamped, else the first" {
-  var shop = ham_and_bacon()
-  cut(edit shop, :cheese, 1)
-  expect advice_for_first(shop).starts_with("No. 1 wants ham.")
-  shop.weigh_all(0)
-  expect food_in_hand(shop) == :ham and advice_for_first(shop).starts_with("Wrong food for No. 1.")
-  cut(edit shop, :bacon, 1)
-  expect food_in_hand(shop) == :bacon
-
-  shop.bin_scale()
-  shop.weigh_all(0)
-  cut(edit shop, :ham, 1)
-  expect advice_for_first(shop).starts_with("No. 1 wants bacon.")
-  shop.weigh_all(0)
-  expect food_in_hand(shop) == :bacon
-    and advice_for_first(shop).starts_with("Mixed foods for No. 1.")
-}
-
-test "the advice passes by a bagged item, though its food is clamped or on the scale" {
-  var shop = ham_and_bacon()
-  cut(edit shop, :ham, 2)
-  serve(edit shop, 1)
-  cut(edit shop, :ham, 2)
-  expect advice_for_first(shop).starts_with("No. 1 wants bacon.")
-  shop.weigh_all(0)
-  expect food_in_hand(shop) == :bacon
-  expect advice_for_first(shop).starts_with("Already bagged for No. 1. Put some back")
-}
-
-test "the advice doesn't send you to another ticket when there's only one" {
-  var shop = ham_and_bacon()
-  cut(edit shop, :cheese, 1)
-  shop.weigh_all(0)
-  expect advice_for_first(shop) == "Wrong food for No. 1. Put some back."
 }
