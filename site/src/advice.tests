@@ -1,5 +1,6 @@
 // Which item of a two-item ticket the advice goes by.
-import ./helpers/samples { asking_for, by_count, cut, serve, shop_with }
+import ./helpers/samples { asking_for, by_count }
+import ./helpers/shop_steps { cut, cut_and_weigh, serve, shop_with }
 import ./rules/food { Food }
 
 fn ham_and_bacon() -> Shop {
@@ -41,7 +42,6 @@ test "the advice passes by a bagged item, though its food is clamped or on the s
 
 test "the advice doesn't send you to another ticket when there's only one" {
   var shop = ham_and_bacon()
-  cut(edit shop, :cheese, 1)
-  shop.weigh_all(0)
+  cut_and_weigh(edit shop, :cheese, 1)
   expect advice_for_first(shop) == "Wrong food for No. 1. Put some back."
 }

@@ -1,7 +1,7 @@
 // Reads the advice all through days of random play, and tries each thing that it says to press.
 import random { Rng }
 import ./advice { advice }
-import ./helpers/samples { pass }
+import ./helpers/shop_steps { pass }
 import ./rules/day { Day }
 import ./rules/line { Customer }
 import ./rules/move { Move }

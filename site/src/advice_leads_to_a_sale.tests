@@ -1,6 +1,7 @@
 // Takes the advice at its word, on benches that a newcomer might have made.
 import ./advice { advice }
-import ./helpers/samples { pass, shop_with, slices }
+import ./helpers/samples { slices }
+import ./helpers/shop_steps { shop_with, wrap }
 import ./rules/day { Day }
 import ./rules/line { Person }
 import ./rules/order { Order }
@@ -89,8 +90,7 @@ test "whatever the advice says to cut, weigh or wrap can end in a sale" (
         shop.weigh_one(attempt.tray)
         check_advice(shop)
         if shop.needs_bag(shop.line.customers[0]) and shop.refusal(shop.line.customers[0]) is none {
-          shop.wrap(1)
-          pass(edit shop, 25)
+          wrap(edit shop, 1)
         }
       }
     }

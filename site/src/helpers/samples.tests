@@ -1,11 +1,9 @@
-// Orders and parcels that several files' tests use.
-import ../rules/day { Arrival, Day }
+// Orders, people, parcels and days that several files' tests use.
+import ../rules/day { Day }
 import ../rules/food { Food }
 import ../rules/line { Person }
 import ../rules/order { Order, Tolerance }
 import ../rules/piece { Slice }
-import ../rules/shop { Shop }
-import ../rules/slicer { Run }
 import ../rules/ticket { Ticket }
 
 pub fn slices(food: Food, thickness: Int, weights: [Int]) -> List<Slice> {
@@ -47,23 +45,5 @@ pub fn wanting(food: Food, count: Int, patience: Int = 600) -> Person {
   asking_for([by_count(food, count)], patience: patience)
 }
 
-pub fn shop_with(people: [Person]) -> Shop {
-  Shop(1, people.map(person => Arrival { at: 0, person }))
-}
-
-pub fn pass(edit shop: Shop, ticks: Int) {
-  for _ in 0..ticks { shop.tick() }
-}
-
-pub fn cut(edit shop: Shop, food: Food, count: Run) {
-  shop.clamp(food)
-  shop.run(count)
-  while shop.slicer.slices_to_cut > 0 { shop.tick() }
-}
-
-// Wraps whatever is on the first tray.
-pub fn serve(edit shop: Shop, number: Int) {
-  shop.weigh_all(0)
-  shop.wrap(number)
-  pass(edit shop, 25)
-}
+// The seed of one day, in the week that `?seed=` names in the address.
+pub fn seed_of(day: Day, week: Int) -> Int { week * 6 + Int(day) }

@@ -3,7 +3,10 @@
 //   No. 1  cheese  1 slice
 //   No. 2  ham     88–112 g  2–3.5 mm  and bacon  4 slices  2–3 mm, with 90 s of patience
 //   No. 3  ham     88–112 g  2–3.5 mm
-import ../helpers/samples { asking_for, by_count, cut, pass, serve, shop_with, wanting }
+import ../helpers/samples { asking_for, by_count, wanting }
+import ../helpers/shop_steps {
+  cut, pass, pass_until_patience, pass_until_time, serve, shop_with, wrap, wrap_ticks,
+}
 import ./clock { seconds }
 import ./day { Arrival }
 import ./food { Food }
@@ -67,28 +70,20 @@ fn wait_for_the_line(edit shop: Shop) {
   while shop.is_anyone_due() { shop.tick() }
 }
 
-// Waits until No. 2 has this many ticks of patience left.
-fn wait_until(edit shop: Shop, patience_left: Int) {
+fn wrap_once_in_line(edit shop: Shop, number: Int) {
   wait_for_the_line(edit shop)
-  pass(edit shop, shop.line.customers[1].patience_left - patience_left)
-  expect shop.line.customers[1].patience_left == patience_left
-}
-
-fn wrap(edit shop: Shop, number: Int) {
-  wait_for_the_line(edit shop)
-  shop.wrap(number)
-  pass(edit shop, 25)
+  wrap(edit shop, number)
 }
 
 fn serve_the_cheese(edit shop: Shop) {
   if shop.stock.trays[tray_of(shop, :cheese)].is_empty() { cut(edit shop, :cheese, 1) }
   shop.weigh_all(tray_of(shop, :cheese))
-  wrap(edit shop, 1)
+  wrap_once_in_line(edit shop, 1)
 }
 
 fn give(edit shop: Shop, number: Int, food: Food, grams: Int) {
   weigh_out(edit shop, food, grams)
-  wrap(edit shop, number)
+  wrap_once_in_line(edit shop, number)
 }
 
 fn bags(shop: Shop) -> List<Int> {
@@ -117,13 +112,13 @@ test "in turn, either parcel is bagged for nothing, and each is rounded by itsel
   serve_the_cheese(edit shop)
   before = Totals(shop)
   shop.weigh_all(tray_of(shop, first.0))
-  wait_until(edit shop, 799)
+  pass_until_patience(edit shop, 2, 799)
   wrap(edit shop, 2)
   expect shop.stock.scale.is_empty() and bags(shop) == [0, first.1, 0] and Totals(shop) == before
 
   bagged_at = shop.now
   weigh_out(edit shop, second.0, second.1)
-  pass(edit shop, bagged_at + seconds(30) - shop.now)
+  pass_until_time(edit shop, bagged_at + seconds(30))
   wrap(edit shop, 2)
   expect shop.line.customers[1].patience_left == seconds(45) and bill(shop, 2) == (502, 100)
   expect Totals(shop).served == 2 and Totals(shop).grams_sold == before.grams_sold + 170
@@ -180,7 +175,7 @@ test "a walkout's bag is left behind at once, even if they're the day's last cus
   is_last = each(false, true)
   var shop = if is_last { open(at: seconds(170), others_seconds: 10) } else { open() }
   give(edit shop, 2, :ham, 103)
-  wait_until(edit shop, 1)
+  pass_until_patience(edit shop, 2, 1)
   before = Totals(shop)
   expect before.grams_scrapped == 0 and before.takings() == 0
 
@@ -196,9 +191,9 @@ test "a walkout's bag is left behind at once, even if they're the day's last cus
 test "someone whose patience ends during the first wrap stays for it, and leaves it behind" {
   var shop = open()
   weigh_out(edit shop, :ham, 103)
-  wait_until(edit shop, seconds(1))
+  pass_until_patience(edit shop, 2, seconds(1))
   shop.wrap(2)
-  pass(edit shop, 24)
+  pass(edit shop, wrap_ticks - 1)
   expect shop.line.is_waiting(2)
   shop.tick()
   expect shop.line.customers[1].status == :walked_out and grudges(shop) == [[], [], []]
@@ -209,7 +204,7 @@ test "someone whose patience ends during the second wrap buys both, with no tip"
   var shop = open()
   give(edit shop, 2, :ham, 103)
   weigh_out(edit shop, :bacon, 67)
-  wait_until(edit shop, seconds(1))
+  pass_until_patience(edit shop, 2, seconds(1))
   wrap(edit shop, 2)
   pass(edit shop, seconds(180))
   expect bill(shop, 2) == (502, 0) and grams_wasted(shop.stock, :left_behind) == 0
@@ -219,7 +214,7 @@ test "if that second parcel is refused, it's counted apart from the bag" {
   var shop = open()
   give(edit shop, 2, :ham, 103)
   weigh_out(edit shop, :ham, 100)
-  wait_until(edit shop, seconds(1))
+  pass_until_patience(edit shop, 2, seconds(1))
   wrap(edit shop, 2)
   expect grams_wasted(shop.stock, :left_behind) == 103 and grams_wasted(shop.stock, :refused) == 100
 }
@@ -235,7 +230,7 @@ test "several customers have bags at once, and two can leave theirs on the same 
   cut(edit shop, :bacon, 1)
   bacon = weigh(shop.stock.trays[0])
   serve(edit shop, 1)
-  pass(edit shop, seconds(60) - shop.now)
+  pass_until_time(edit shop, seconds(60))
   expect bagged.all(grams => grams > 0) and Totals(shop).grams_sold == bagged[0] + bacon
   expect grams_wasted(shop.stock, :left_behind) == bagged[1] + bagged[2]
 }

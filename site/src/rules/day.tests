@@ -1,5 +1,6 @@
 import ../helpers/cut_planner { cuts_for }
-import ../helpers/samples { all_orders, asking_for, cut, pass }
+import ../helpers/samples { all_orders, asking_for }
+import ../helpers/shop_steps { cut, cut_and_weigh, pass, wrap }
 import ./shop { Shop }
 import ./slicer { Thickness }
 import ./stock { Stock }
@@ -111,12 +112,10 @@ fn is_served(edit shop: Shop) -> Bool {
     cuts = plan(shop, order) else return false
     for thickness in cuts {
       shop.set_dial(thickness)
-      cut(edit shop, order.food, 1)
-      shop.weigh_all(0)
+      cut_and_weigh(edit shop, order.food, 1)
     }
 
-    shop.wrap(1)
-    pass(edit shop, 25)
+    wrap(edit shop, 1)
   }
 
   shop.line.customers[0].status is :served(_)

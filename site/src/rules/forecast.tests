@@ -1,4 +1,4 @@
-import ../helpers/samples { cut, shop_with }
+import ../helpers/shop_steps { cut, shop_with }
 import ./slicer { Thickness }
 
 test "the next slice is the one that then falls" (food: Food, first: Thickness, second: Thickness) {

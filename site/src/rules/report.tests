@@ -1,4 +1,5 @@
-import ../helpers/samples { cut, pass, serve, shop_with, slices, wanting }
+import ../helpers/samples { slices, wanting }
+import ../helpers/shop_steps { cut, pass, serve, shop_with }
 import ./line { Customer }
 import ./move { Move }
 import ./order { Order }

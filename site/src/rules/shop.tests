@@ -1,4 +1,5 @@
-import ../helpers/samples { cut, pass, serve, shop_with, wanting }
+import ../helpers/samples { wanting }
+import ../helpers/shop_steps { cut, pass, serve, shop_with }
 import ./move { Move }
 import ./piece { weigh }
 

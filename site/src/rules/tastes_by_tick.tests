@@ -1,5 +1,8 @@
 // Tastes, played to the tick with ?seed=6. helpers/page_steps.tests describes that Monday.
-import ../helpers/samples { cut, pass, serve }
+import ../helpers/samples { seed_of }
+import ../helpers/shop_steps {
+  cut, cut_and_weigh, pass_until_patience, pass_until_time, serve, wrap_ticks,
+}
 import ./clock { seconds }
 import ./day { Day }
 import ./food { Food }
@@ -9,21 +12,15 @@ import ./shop { Shop }
 import ./slicer { Run }
 
 fn open(day: Day) -> Shop {
-  seed = 6 * Day.all.size + Int(day)
+  seed = seed_of(day, 6)
   Shop(seed, day.arrivals(seed))
-}
-
-fn wait_until(edit shop: Shop, time: Int) {
-  expect shop.now <= time
-  pass(edit shop, time - shop.now)
 }
 
 // Monday at 20 seconds, with these slices on the scale.
 fn weighed(food: Food, count: Run) -> Shop {
   var shop = open(:monday)
-  cut(edit shop, food, count)
-  shop.weigh_all(0)
-  wait_until(edit shop, seconds(20))
+  cut_and_weigh(edit shop, food, count)
+  pass_until_time(edit shop, seconds(20))
   shop
 }
 
@@ -32,7 +29,8 @@ fn patiences(shop: Shop) -> List<Int> { shop.line.customers[..3].map(c => c.pati
 
 // Sells to No. 1 with this many seconds left, and returns the price and the tip.
 fn sell_to_the_first(edit shop: Shop, seconds_left: Int) -> (Int, Int) {
-  pass(edit shop, patiences(shop)[0] - seconds(seconds_left) - 24)
+  // The wrap's last tick costs a buyer no patience.
+  pass_until_patience(edit shop, 1, seconds(seconds_left) + wrap_ticks - 1)
   serve(edit shop, 1)
   buyer = shop.line.customers[0]
   expect buyer.patience_left == seconds(seconds_left)
@@ -72,9 +70,8 @@ test "a taste's ten seconds raise the tip" {
 test "someone who was passed over may have a taste, but still won't tip" {
   var shop = weighed(:bacon, 5)
   serve(edit shop, 3)
-  cut(edit shop, :bacon, 1)
-  shop.weigh_all(0)
-  wait_until(edit shop, seconds(30))
+  cut_and_weigh(edit shop, :bacon, 1)
+  pass_until_time(edit shop, seconds(30))
   expect (weigh(shop.stock.sold), weigh(shop.stock.scale)) == (97, 19)
   expect patiences(shop)[..2] == [400, 460]
   shop.give_taste(1)
@@ -87,7 +84,7 @@ test "someone who was passed over may have a taste, but still won't tip" {
 test "a taste during a wipe doesn't hold it up" {
   var shop = weighed(:ham, 2)
   shop.clamp(:bacon)
-  wait_until(edit shop, seconds(21))
+  pass_until_time(edit shop, seconds(21))
   expect weigh(shop.stock.scale) == 43 and patiences(shop)[2] == 670
   shop.give_taste(3)
   expect weigh(shop.stock.scale) == 20 and patiences(shop)[2] == 770
@@ -98,7 +95,7 @@ test "a taste during a wipe doesn't hold it up" {
 
 test "a taste at the last moment puts off a walkout, and isn't left behind" {
   var shop = weighed(:ham, 1)
-  wait_until(edit shop, seconds(77))
+  pass_until_time(edit shop, seconds(77))
   expect patiences(shop)[0] == 10
   shop.give_taste(1)
   expect patiences(shop)[0] == 110
@@ -112,9 +109,8 @@ test "a taste leaves a bag alone, and fills no item" {
   shop.set_dial(8)
   cut(edit shop, :cheese, 3)
   serve(edit shop, 1)
-  cut(edit shop, :cheese, 1)
-  shop.weigh_all(0)
-  wait_until(edit shop, seconds(30))
+  cut_and_weigh(edit shop, :cheese, 1)
+  pass_until_time(edit shop, seconds(30))
   expect weigh(shop.stock.scale) == 40 and patiences(shop)[0] == 570
   shop.give_taste(1)
   taster = shop.line.customers[0]
@@ -132,7 +128,7 @@ test "no taste comes out of a parcel that's being wrapped" {
 
 test "no taste goes to someone who has left, or hasn't come" {
   var shop = weighed(:ham, 1)
-  wait_until(edit shop, seconds(78))
+  pass_until_time(edit shop, seconds(78))
   before = copy shop
   shop.give_taste(each(0, 1, 11))
   expect shop == before

@@ -3,6 +3,7 @@ import ../helpers/cut_planner { cuts_for }
 import ../helpers/page_steps {
   cut, open_day, open_shop, sign, wait_for_closing, wait_until_open_for, wipe_and_cut, wrap,
 }
+import ../helpers/samples { seed_of }
 import ../rules/day { Day }
 import ../rules/stock { Stock }
 
@@ -55,7 +56,7 @@ test "the next day starts afresh, and its clock waits until the shop is opened" 
 
 // Serves everyone in turn by the keys, with no slice to spare, and returns what was cut for them.
 fn serve_everyone(tab: BrowserTab, day: Day, week: Int, after_sale: fn(Int)) -> Int {
-  seed = week * 6 + Int(day)
+  seed = seed_of(day, week)
   var stock = Stock(seed), grams = 0
   for index, arrival in day.arrivals(seed) {
     (order, food) = (arrival.person.ticket.items[0], arrival.person.ticket.items[0].food)

@@ -1,6 +1,6 @@
 import test_tabs { css, wait }
 import ../helpers/page_steps { cut, open_day, open_shop, wipe_and_cut, wrap }
-import ../helpers/samples { all_orders }
+import ../helpers/samples { all_orders, seed_of }
 import ../rules/day { Day }
 import ../rules/order { Measure, Order, Tolerance }
 
@@ -41,7 +41,7 @@ test "all week, each ticket prints its own customer's whole order" with test_tab
   tab.set_frame_rate(2)
   var now = 0
   wait(1s)
-  for index, arrival in day.arrivals(4 * 6 + Int(day)) {
+  for index, arrival in day.arrivals(seed_of(day, 4)) {
     wait(100ms * (arrival.at - now))
     now = arrival.at
     ticket = "#customer-{index + 1} .ticket"
@@ -123,7 +123,7 @@ test "seed 6 opens Tuesday as it always has, and the same three want two items" 
   tab = open_day(:tuesday, seed: 6)
   expect tab.texts(css(".shelf .weight")) == ["1,025 g", "846 g", "698 g"]
   expect tab.texts(css(".ticket"))[0] == "No. 1 Bacon Cut 2 mm Slices 5–6 68 s"
-  tickets = Day.tuesday.arrivals(6 * 6 + 1).map(arrival => arrival.person.ticket)
+  tickets = Day.tuesday.arrivals(seed_of(:tuesday, 6)).map(arrival => arrival.person.ticket)
   expect tickets.map(ticket => ticket.items.size) == [1, 1, 1, 1, 2, 2, 1, 1, 1, 2, 1, 1, 1]
   expect tickets.filter_map(ticket => ticket.items.get(1)?.food) == [:bacon, :cheese, :cheese]
 }
