@@ -1,5 +1,7 @@
 import test_tabs { css, open_tab, wait }
-import ./helpers/page_steps { cut, open_shop, sign, wait_for_closing }
+import ./helpers/page_steps {
+  Tally, cut, light, open_shop, open_with_weighed, set_dial_mm, sign, wait_for_closing,
+}
 
 with test_tabs
 
@@ -38,7 +40,7 @@ test "someone who's left waiting grows weary but not cross, and walks out" {
   wait(2s)
   expect tab.is_visible("Walked out")
   wait(2s)
-  expect tab.count(css("#customer-1")) == 0 and tab.texts(css(".sign dd"))[2] == "1"
+  expect tab.count(css("#customer-1")) == 0 and sign(tab).walkouts == "1"
 }
 
 test "a break, or leaving the tab, holds the slicer and the line where they were" {
@@ -62,15 +64,14 @@ test "a break, or leaving the tab, holds the slicer and the line where they were
 }
 
 test "a day that's given up in the middle of a wrap leaves nothing behind" {
-  tab = open_shop()
-  cut(tab, "bacon", 8)
-  tab.click("Weigh all of tray 1")
+  tab = open_with_weighed("bacon", 8)
   for button in ["Wrap for No. 1", "Pause", "Give up the day", "Open the shop"] {
     tab.click(button)
   }
 
   wait(4s)
-  expect sign(tab) == ["3", "0", "0 g", "$0.00"] and tab.texts(css("output")) == ["0 g"]
+  expect sign(tab) == Tally { in_line: "3", walkouts: "0", scraps: "0 g", takings: "$0.00" }
+  expect tab.texts(css("output")) == ["0 g"]
 }
 
 test "during a wipe, the case counts what's left of it, even for the food that was just cut" {
@@ -95,7 +96,7 @@ test "the piece that's drawn gets shorter by what's cut, and its old face is on 
   tab.click("Clamp the bacon")
   (sections, face) = (css(".clamped .body path"), css(".clamped .pattern"))
   (length, pattern) = (tab.count(sections), tab.attribute(face, "d"))
-  tab.type("Dial", "10")
+  set_dial_mm(tab, 5.0)
   tab.click("Cut 1")
   wait(2500ms)
   expect tab.count(sections) == length - 5 and tab.attribute(face, "d") != pattern
@@ -104,7 +105,7 @@ test "the piece that's drawn gets shorter by what's cut, and its old face is on 
 
 test "the wall shows the prices, and the number that's picked" {
   tab = open_shop()
-  tab.click(css("#customer-3 .ticket"))
+  light(tab, 3)
   expect tab.texts(css(".price text")) == ["Ham", "$2.80", "Bacon", "$3.20", "Cheese", "$3.00"]
   expect tab.texts(css(".digits")) == ["03"]
 }
@@ -112,8 +113,8 @@ test "the wall shows the prices, and the number that's picked" {
 test "the slicer says which tickets its dial suits" {
   tab = open_shop()
   tab.click("Clamp the bacon")
-  for (layers, suited) in [("4", "Nos. 1, 3"), ("6", "No. 1"), ("7", "nobody")] {
-    tab.type("Dial", layers)
+  for (millimeters, suited) in [(2.0, "Nos. 1, 3"), (3.0, "No. 1"), (3.5, "nobody")] {
+    set_dial_mm(tab, millimeters)
     expect tab.texts(css(".forecast"))[0].ends_with("suits {suited}")
   }
 }

@@ -1,5 +1,5 @@
 import test_tabs { BrowserTab, css }
-import ./helpers/page_steps { cut, open_shop, wait_until_open_for, wrap }
+import ./helpers/page_steps { open_shop, open_with_weighed, wait_until_open_for, wrap }
 
 with test_tabs
 
@@ -17,11 +17,7 @@ test "a wait makes someone restless, and then weary" {
 
 test "a sale pleases someone who was weary" {
   set_time_limit(120s)
-  tab = open_shop()
-  opened = Clock.now()
-  cut(tab, "bacon", 8)
-  tab.click("Weigh all of tray 1")
-  wait_until_open_for(68s, opened)
+  tab = open_with_weighed("bacon", 8, at: 68s)
   expect first_face(tab) == "Looking weary"
   wrap(tab)
   expect first_face(tab) == "Looking pleased"

@@ -1,6 +1,8 @@
 // These need a real browser's layout.
 import test_tabs { BrowserTab, css, open_tab, wait }
-import ./helpers/page_steps { cut, open_day, open_shop, wait_for_closing, wipe_and_cut, wrap }
+import ./helpers/page_steps {
+  cut, open_day, open_shop, set_dial_mm, wait_for_closing, wipe_and_cut, wrap,
+}
 
 with test_tabs
 
@@ -71,7 +73,7 @@ test "every control shows without scrolling down, at a full bench, on a break an
   tab = open_day(:saturday, seed: 6)
   tab.resize(390, 800)
   tab.set_frame_rate(2)
-  tab.type("Dial", "5")
+  set_dial_mm(tab, 2.5)
   for food in ["ham", "bacon", "cheese"] { wipe_and_cut(tab, food, 12) }
   tab.click("Weigh 1 from tray 2")
   tab.click("Cut 12")
@@ -105,7 +107,7 @@ fn open_with_bag_and_taste() -> BrowserTab {
   tab = open_day(:wednesday, seed: 6)
   tab.resize(390, 800)
   tab.set_frame_rate(4)
-  tab.type("Dial", "8")
+  set_dial_mm(tab, 4.0)
   cut(tab, "cheese", 3)
   for key in ["a", "1"] { tab.press(key) }
   wrap(tab)
@@ -139,7 +141,7 @@ test "the buttons show under a receipt that lists every kind of scrap" {
   set_time_limit(120s)
   tab = open_with_bag_and_taste()
   tab.set_frame_rate(2)
-  tab.type("Dial", "12")
+  set_dial_mm(tab, 6.0)
   for _ in 0..2 {
     tab.click("Cut 12")
     wait(10s)

@@ -1,13 +1,11 @@
 import test_tabs { css, open_tab }
-import ./helpers/page_steps { cut, open_shop, wait_for_closing, wrap }
+import ./helpers/page_steps { open_with_weighed, wait_for_closing, wrap }
 
 with test_tabs
 
 test "a day's best takings outlast a worse try and a reload" {
   set_time_limit(120s)
-  tab = open_shop()
-  cut(tab, "bacon", 8)
-  tab.click("Weigh all of tray 1")
+  tab = open_with_weighed("bacon", 8)
   wrap(tab)
   wait_for_closing(tab)
   for button in ["Try Monday again", "Open the shop"] { tab.click(button) }

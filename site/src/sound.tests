@@ -1,5 +1,5 @@
 import test_tabs { css, open_tab }
-import ./helpers/page_steps { cut, open_shop, wrap }
+import ./helpers/page_steps { cut_and_weigh, open_shop, wrap }
 
 test "the sound stays off after a reload" with test_tabs {
   tab = open_tab("/")
@@ -13,8 +13,7 @@ test "an order can be served with the sound on" with test_tabs {
   set_time_limit(120s)
   tab = open_shop()
   tab.click("Sound")
-  cut(tab, "bacon", 8)
-  tab.click("Weigh all of tray 1")
+  cut_and_weigh(tab, "bacon", 8)
   wrap(tab)
   expect tab.count(css(".paid")) == 1
 }

@@ -1,20 +1,12 @@
 // What the page shows of a taste. rules/tastes_by_tick.tests has the cases that need an exact tick.
 import test_tabs { BrowserTab, css, wait }
-import ./helpers/page_steps { cut, open_shop, sign, wait_for_closing, wipe_and_cut, wrap }
+import ./helpers/page_steps {
+  cut, light, open_shop, open_with_weighed, sign, wait_for_closing, wipe_and_cut, wrap,
+}
 
 with test_tabs
 
-// Monday at just after 20 seconds, with these slices on the scale.
-fn open_with_weighed(food: Str, count: Int) -> BrowserTab {
-  tab = open_shop()
-  tab.click("Clamp the {food}")
-  tab.click("Cut {count}")
-  wait(20150ms)
-  tab.click("Weigh all of tray 1")
-  tab
-}
-
-fn light(tab: BrowserTab, number: Int) { tab.click(css("#customer-{number} .ticket")) }
+const just_after_20s = 20150ms
 
 fn patiences(tab: BrowserTab) -> List<Text> { tab.texts(css(".patience")) }
 
@@ -26,14 +18,15 @@ fn expect_no_taste(tab: BrowserTab) {
 
 test "the lit customer gets one taste, which shows on their ticket and on the receipt" {
   set_time_limit(120s)
-  tab = open_with_weighed("bacon", 9)
+  tab = open_with_weighed("bacon", 9, at: just_after_20s)
   expect tab.texts(css("output")) == ["170 g"] and patiences(tab)[..3] == ["58 s", "64 s", "68 s"]
   light(tab, 2)
   tab.click("Taste")
   expect tab.texts(css("output")) == ["152 g"] and patiences(tab)[..3] == ["58 s", "74 s", "68 s"]
   expect tab.texts(css("#customer-2 .tasted")) == ["Tasted"] and tab.count(css(".tasted")) == 1
   expect tab.texts(css(".remark")) == ["Mm, good bacon!"]
-  expect sign(tab)[2..] == ["18 g", "−$0.29"] and tab.count(css(".grudge")) == 0
+  expect sign(tab).scraps == "18 g" and sign(tab).takings == "−$0.29"
+  expect tab.count(css(".grudge")) == 0
   expect_no_taste(tab)
 
   light(tab, 1)
@@ -57,7 +50,7 @@ test "the lit customer gets one taste, which shows on their ticket and on the re
 }
 
 test "a ticket can say both Passed over and Tasted, and an empty scale has no taste to give" {
-  tab = open_with_weighed("bacon", 5)
+  tab = open_with_weighed("bacon", 5, at: just_after_20s)
   light(tab, 3)
   tab.click("Cut 1")
   wrap(tab)
@@ -74,13 +67,13 @@ test "a ticket can say both Passed over and Tasted, and an empty scale has no ta
 }
 
 test "the key and the button both work during a wipe" {
-  tab = open_with_weighed("ham", 2)
+  tab = open_with_weighed("ham", 2, at: just_after_20s)
   tab.click("Clamp the bacon")
   wait(1s)
   light(tab, 3)
   if each(true, false) { tab.press("t") } else { tab.click("Taste") }
   expect patiences(tab)[2] == "77 s" and tab.texts(css("output")) == ["20 g"]
-  expect sign(tab)[2] == "23 g" and tab.is_visible("Wiping the blade…")
+  expect sign(tab).scraps == "23 g" and tab.is_visible("Wiping the blade…")
 }
 
 test "a taster names the food that was on top, and then falls quiet" {
@@ -94,7 +87,7 @@ test "a taster names the food that was on top, and then falls quiet" {
 }
 
 test "there's no taste during a wrap, even for another ticket" {
-  tab = open_with_weighed("bacon", 9)
+  tab = open_with_weighed("bacon", 9, at: just_after_20s)
   tab.click("Wrap for No. 1")
   expect_no_taste(tab)
   light(tab, 2)
@@ -117,12 +110,12 @@ test "there's no taste when nobody is waiting" {
   }
 
   tab.press("a")
-  expect sign(tab)[0] == "0" and tab.texts(css("output")) == ["26 g"]
+  expect sign(tab).in_line == "0" and tab.texts(css("output")) == ["26 g"]
   expect_no_taste(tab)
 }
 
 test "Pause explains a taste and lists its key, which does nothing until the break is over" {
-  tab = open_with_weighed("ham", 1)
+  tab = open_with_weighed("ham", 1, at: just_after_20s)
   wait(57s)
   tab.click("Pause")
   expect tab.has_text(css(".pause p"), "once each, for 10 more seconds of patience.")

@@ -22,6 +22,29 @@ pub fn open_day(day: Day, seed: Int) -> BrowserTab {
   tab
 }
 
+// Opens the shop, and puts one run of 2 mm slices on the scale. With `at`, it then waits until the
+// shop has been open that long.
+pub fn open_with_weighed(
+  food: Str,
+  count: Int,
+  day: Day = :monday,
+  seed: Int = 6,
+  at: Duration? = none,
+) -> BrowserTab {
+  tab = open_day(day, seed)
+  opened = Clock.now()
+  cut_and_weigh(tab, food, count)
+  if at is some(time) { wait_until_open_for(time, opened) }
+  tab
+}
+
+pub fn light(tab: BrowserTab, number: Int) { tab.click(css("#customer-{number} .ticket")) }
+
+// The slider itself counts half millimeters.
+pub fn set_dial_mm(tab: BrowserTab, millimeters: F64) {
+  tab.type("Dial", (2.0 * millimeters).to_fixed(0))
+}
+
 // Keys in a run, and waits long enough for the slicer to clamp and cut it, though not to wipe.
 pub fn cut(tab: BrowserTab, food: Str, count: Int) {
   tab.click("Clamp the {food}")
@@ -34,13 +57,27 @@ pub fn wipe_and_cut(tab: BrowserTab, food: Str, count: Int) {
   wait(4s)
 }
 
+// The slices have to fall on the first tray.
+pub fn cut_and_weigh(tab: BrowserTab, food: Str, count: Int) {
+  cut(tab, food, count)
+  tab.click("Weigh all of tray 1")
+}
+
 pub fn wrap(tab: BrowserTab) {
   tab.click(css(".wrap"))
   wait(3s)
 }
 
-// The sign's figures for the line, walkouts, scraps and takings.
-pub fn sign(tab: BrowserTab) -> List<Text> { tab.texts(css(".sign dd"))[1..] }
+pub fn advice_on(tab: BrowserTab) -> Text { tab.texts(css(".advice"))[0] }
+
+// The figures on the sign, apart from its clock.
+pub data Tally { in_line: Text, walkouts: Text, scraps: Text, takings: Text }
+
+pub fn sign(tab: BrowserTab) -> Tally {
+  [_, in_line, walkouts, scraps, takings] =
+    tab.texts(css(".sign dd")) else panic("the sign has changed")
+  Tally { in_line, walkouts, scraps, takings }
+}
 
 pub fn wait_for_closing(tab: BrowserTab) {
   tab.set_frame_rate(2)

@@ -1,7 +1,8 @@
 import test_tabs { BrowserTab, becomes_true, css, wait }
 import ../helpers/cut_planner { cuts_for }
 import ../helpers/page_steps {
-  cut, open_day, open_shop, sign, wait_for_closing, wait_until_open_for, wipe_and_cut, wrap,
+  Tally, advice_on, cut, cut_and_weigh, light, open_day, open_shop, open_with_weighed, set_dial_mm,
+  sign, wait_for_closing, wait_until_open_for, wipe_and_cut, wrap,
 }
 import ../helpers/samples { seed_of }
 import ../rules/day { Day }
@@ -11,11 +12,9 @@ with test_tabs
 
 test "closing time shows the sales, the scraps, the walkouts and every gram" {
   set_time_limit(120s)
-  tab = open_shop()
-  cut(tab, "ham", 5)
-  tab.click("Weigh all of tray 1")
+  tab = open_with_weighed("ham", 5)
   tab.click("Put 1 back")
-  tab.click(css("#customer-2 .ticket"))
+  light(tab, 2)
   wrap(tab)
   wait_for_closing(tab)
 
@@ -45,13 +44,14 @@ test "the next day starts afresh, and its clock waits until the shop is opened" 
   set_time_limit(120s)
   tab = open_shop()
   cut(tab, "ham", 1)
-  tab.click(css("#customer-2 .ticket"))
+  light(tab, 2)
   wait_for_closing(tab)
   tab.click("On to Tuesday")
   wait(2m)
   tab.click("Open the shop")
   expect tab.texts(css(".clock")) == ["Tuesday till 3:00 pm 9:00 am"]
-  expect sign(tab) == ["3", "0", "0 g", "$0.00"] and tab.is_visible("Wrap for No. 1")
+  expect sign(tab) == Tally { in_line: "3", walkouts: "0", scraps: "0 g", takings: "$0.00" }
+  expect tab.is_visible("Wrap for No. 1")
 }
 
 // Serves everyone in turn by the keys, with no slice to spare, and returns what was cut for them.
@@ -65,7 +65,7 @@ fn serve_everyone(tab: BrowserTab, day: Day, week: Int, after_sale: fn(Int)) -> 
     later.replace_piece(food, 0)
     cuts = cuts_for(order, stock.open_piece(food), later.open_piece(food))
     for thickness in cuts else panic("an order can't be filled") {
-      tab.type("Dial", "{thickness}")
+      set_dial_mm(tab, F64(thickness) / 2.0)
       for key in [food.name.first_bytes(1), "1"] { tab.press(key) }
       expect becomes_true(7s, () => tab.count(css(".contents")) == 1)
       tab.press("a")
@@ -106,15 +106,14 @@ test "someone who's passed over twice walks out 16 seconds early, and counts as 
   set_time_limit(120s)
   tab = open_shop()
   opened = Clock.now()
-  cut(tab, "ham", 4)
-  tab.click("Weigh all of tray 1")
-  tab.click(css("#customer-2 .ticket"))
+  cut_and_weigh(tab, "ham", 4)
+  light(tab, 2)
   expect tab.texts(css("output")) == ["92 g"]
   wrap(tab)
   expect tab.attribute(css("#customer-1 svg"), "aria-label") == "Looking cross"
   wipe_and_cut(tab, "bacon", 5)
   tab.click("Weigh all of tray 1")
-  tab.click(css("#customer-3 .ticket"))
+  light(tab, 3)
   expect tab.texts(css("output")) == ["97 g"]
   wrap(tab)
 
@@ -135,9 +134,8 @@ test "someone who's passed over twice walks out 16 seconds early, and counts as 
 test "a whole piece can end as scraps, and the next one has a row of its own" {
   set_time_limit(120s)
   tab = open_shop()
-  tab.type("Dial", "12")
-  cut(tab, "bacon", 12)
-  tab.click("Weigh all of tray 1")
+  set_dial_mm(tab, 6.0)
+  cut_and_weigh(tab, "bacon", 12)
   expect tab.texts(css("output")) == ["517 g"]
   tab.click("Cut 12")
   wait(10s)
@@ -162,11 +160,12 @@ test "Saturday's door shuts at three, and no day follows it" {
   wait_until_open_for(179s, opened)
   expect tab.texts(css(".clock")) == ["Saturday till 3:00 pm 2:55 pm"]
   wait_until_open_for(180s, opened)
-  expect tab.texts(css(".clock")) == ["Door shut 3:00 pm"] and sign(tab)[..2] == ["6", "19"]
+  expect tab.texts(css(".clock")) == ["Door shut 3:00 pm"]
+  expect sign(tab).in_line == "6" and sign(tab).walkouts == "19"
 
   tab.set_frame_rate(2)
-  expect becomes_true(2m, () => sign(tab)[0] == "0")
-  expect tab.texts(css(".advice")) == ["That's everyone."] and tab.texts(css(".digits")) == ["--"]
+  expect becomes_true(2m, () => sign(tab).in_line == "0")
+  expect advice_on(tab) == "That's everyone." and tab.texts(css(".digits")) == ["--"]
   wait_for_closing(tab)
   expect tab.texts(css(".receipt dl div")).has("Walkouts 25")
   expect tab.texts(css(".summary button")) == ["Try Saturday again"]

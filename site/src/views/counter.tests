@@ -1,5 +1,7 @@
 import test_tabs { css, wait }
-import ../helpers/page_steps { cut, open_day, open_shop, wipe_and_cut, wrap }
+import ../helpers/page_steps {
+  cut_and_weigh, light, open_day, open_shop, open_with_weighed, set_dial_mm, wipe_and_cut, wrap,
+}
 import ../helpers/samples { all_orders, seed_of }
 import ../rules/day { Day }
 import ../rules/order { Measure, Order, Tolerance }
@@ -69,8 +71,7 @@ test "a ticket that asks for a count and a weight is held to both" with test_tab
   expect tab.texts(css("#customer-1 .ham .tolerance")) == ["Slices 4", "Weight 71–89 g"]
 
   // With their cheese in the bag, the ham decides the sale.
-  cut(tab, "cheese", 4)
-  tab.click("Weigh all of tray 1")
+  cut_and_weigh(tab, "cheese", 4)
   wrap(tab)
   wipe_and_cut(tab, "ham", cut_count)
   for _ in 0..weighed_count { tab.click("Weigh 1 from tray 1") }
@@ -81,18 +82,17 @@ test "a ticket that asks for a count and a weight is held to both" with test_tab
 }
 
 test "a ticket for a thickness is held to the half millimeter, and to its count" with test_tabs {
-  (dial, count, remark) = each(
-    ("3", 5, "Too thin!"),
-    ("5", 5, "Too thick!"),
-    ("4", 7, "Too many slices!"),
-    ("4", 6, "See you next week."),
+  (millimeters, count, remark) = each(
+    (1.5, 5, "Too thin!"),
+    (2.5, 5, "Too thick!"),
+    (2.0, 7, "Too many slices!"),
+    (2.0, 6, "See you next week."),
   )
 
   tab = open_shop()
-  tab.type("Dial", dial)
-  cut(tab, "bacon", count)
-  tab.click("Weigh all of tray 1")
-  tab.click(css("#customer-3 .ticket"))
+  set_dial_mm(tab, millimeters)
+  cut_and_weigh(tab, "bacon", count)
+  light(tab, 3)
   wrap(tab)
 
   // Those ahead object only if there was a sale.
@@ -103,10 +103,8 @@ test "a ticket for a thickness is held to the half millimeter, and to its count"
 }
 
 test "someone who was passed over pays for their parcel and no more" with test_tabs {
-  tab = open_shop()
-  cut(tab, "bacon", 5)
-  tab.click("Weigh all of tray 1")
-  tab.click(css("#customer-3 .ticket"))
+  tab = open_with_weighed("bacon", 5)
+  light(tab, 3)
   tab.click("Cut 9")
   wrap(tab)
   wait(5s)

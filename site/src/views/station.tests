@@ -1,11 +1,10 @@
 import test_tabs { BrowserTab, becomes_true, css, wait }
-import ../helpers/page_steps { cut, open_day, open_shop }
+import ../helpers/page_steps { light, open_day, open_shop, open_with_weighed, set_dial_mm }
 
 with test_tabs
 
-// The dial counts in half millimeters.
-fn forecast_at(tab: BrowserTab, layers: Int) -> Text {
-  tab.type("Dial", "{layers}")
+fn forecast_at_mm(tab: BrowserTab, millimeters: F64) -> Text {
+  set_dial_mm(tab, millimeters)
   tab.texts(css(".forecast"))[0]
 }
 
@@ -13,47 +12,40 @@ fn forecast_at(tab: BrowserTab, layers: Int) -> Text {
 test "the slicer suits only the tickets whose weight its slices can reach" {
   tab = open_day(:saturday, seed: 141)
   tab.click("Clamp the ham")
-  expect forecast_at(tab, 2) == "Next slice 10 g · suits nobody"
-  expect forecast_at(tab, 4) == "Next slice 20 g · suits Nos. 1, 3"
-  expect forecast_at(tab, 5) == "Next slice 26 g · suits No. 3"
-  expect forecast_at(tab, 6) == "Next slice 31 g · suits No. 3"
-  expect forecast_at(tab, 7) == "Next slice 37 g · suits nobody"
-  tab.type("Dial", "12")
+  expect forecast_at_mm(tab, 1.0) == "Next slice 10 g · suits nobody"
+  expect forecast_at_mm(tab, 2.0) == "Next slice 20 g · suits Nos. 1, 3"
+  expect forecast_at_mm(tab, 2.5) == "Next slice 26 g · suits No. 3"
+  expect forecast_at_mm(tab, 3.0) == "Next slice 31 g · suits No. 3"
+  expect forecast_at_mm(tab, 3.5) == "Next slice 37 g · suits nobody"
+  set_dial_mm(tab, 6.0)
   tab.click("Cut 2")
   wait(3s)
-  expect forecast_at(tab, 12) == "Next slice 91 g · suits nobody"
+  expect forecast_at_mm(tab, 6.0) == "Next slice 91 g · suits nobody"
 }
 
 // No. 1 wants four slices of ham, 71–89 g, and No. 3 wants 88–112 g of ham at 2–3.5 mm.
-fn open_with_three_weighed() -> BrowserTab {
-  tab = open_day(:tuesday, seed: 4)
-  cut(tab, "ham", 3)
-  tab.click("Weigh all of tray 1")
-  expect tab.texts(css("output")) == ["61 g"]
-  tab
-}
-
 test "the slicer counts what's on the scale, whichever ticket is lit" {
-  tab = open_with_three_weighed()
+  tab = open_with_weighed("ham", 3, day: :tuesday, seed: 4)
+  expect tab.texts(css("output")) == ["61 g"]
   for number in 1..=3 {
-    tab.click(css("#customer-{number} .ticket"))
-    expect forecast_at(tab, 2) == "Next slice 11 g · suits No. 1"
-    expect forecast_at(tab, 5) == "Next slice 28 g · suits Nos. 1, 3"
-    expect forecast_at(tab, 6) == "Next slice 34 g · suits No. 3"
-    expect forecast_at(tab, 7) == "Next slice 40 g · suits No. 3"
+    light(tab, number)
+    expect forecast_at_mm(tab, 1.0) == "Next slice 11 g · suits No. 1"
+    expect forecast_at_mm(tab, 2.5) == "Next slice 28 g · suits Nos. 1, 3"
+    expect forecast_at_mm(tab, 3.0) == "Next slice 34 g · suits No. 3"
+    expect forecast_at_mm(tab, 3.5) == "Next slice 40 g · suits No. 3"
   }
 
   tab.click("Scrap what's on the scale")
-  expect forecast_at(tab, 2) == "Next slice 11 g · suits nobody"
-  expect forecast_at(tab, 5) == "Next slice 28 g · suits No. 3"
-  expect forecast_at(tab, 7) == "Next slice 40 g · suits nobody"
+  expect forecast_at_mm(tab, 1.0) == "Next slice 11 g · suits nobody"
+  expect forecast_at_mm(tab, 2.5) == "Next slice 28 g · suits No. 3"
+  expect forecast_at_mm(tab, 3.5) == "Next slice 40 g · suits nobody"
 }
 
 test "the slicer doesn't count a parcel that's being wrapped" {
-  tab = open_with_three_weighed()
+  tab = open_with_weighed("ham", 3, day: :tuesday, seed: 4)
   tab.click(css(".wrap"))
-  expect forecast_at(tab, 2) == "Next slice 11 g · suits nobody"
-  expect forecast_at(tab, 5) == "Next slice 28 g · suits No. 3"
+  expect forecast_at_mm(tab, 1.0) == "Next slice 11 g · suits nobody"
+  expect forecast_at_mm(tab, 2.5) == "Next slice 28 g · suits No. 3"
   expect tab.is_visible("Wrapping…") and tab.texts(css("output")) == ["61 g"]
 }
 
