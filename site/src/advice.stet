@@ -1,4 +1,5 @@
-// A sentence about what to do next, so that the game can be learned by playing it.
+// A sentence about what to do next, so that the game can be learned by playing it. Each `about_`
+// function covers one thing, and returns none if that needs no advice.
 import ./rules/forecast { next_slice, slices_needed }
 import ./rules/line { Customer }
 import ./rules/order { Fault, Order }
@@ -9,104 +10,147 @@ import ./words
 
 const wait_for_hands = "Wait until your hands are free."
 
-pub fn advice(shop: Shop, serving: Customer?) -> Text {
+// The first that applies is said, so this order is one of README.md's rules. A parcel that fits
+// comes before a slicer that has stopped, since weighing more to free a tray could spoil it. A wrap
+// comes before the item, since the scale and the case are locked until it ends.
+pub fn advice(shop: Shop, recipient: Customer?) -> Text {
   if shop.is_over() { return "That's everyone." }
-  if serving is some(lit) and shop.is_scale_free() and shop.refusal(lit) is none {
-    next = if shop.can_wrap(lit.number) { "Wrap it." } else { wait_for_hands }
-    return "That fits No. {lit.number}'s ticket. {next}"
-  }
-
-  if shop.is_stalled() {
-    remedy = if shop.is_scale_free() { "Weigh or scrap" } else { "Scrap" }
-    return "Every tray is taken. {remedy} one, and the slicer will go on."
-  }
-
-  if shop.slicer.food is none and shop.slicer.residue is some(food) {
-    next = if shop.can_clamp(food) { "There's a fresh piece in the case." } else { wait_for_hands }
-    return "The {food.name} is down to its heel. {next}"
-  }
-
-  if not shop.is_scale_free() {
-    return "The slicer can cut for the next ticket while you wrap."
-  }
-
-  customer = serving else return "Catch your breath."
-  about_parcel(shop, customer) else about_slicing(shop, customer)
+  about_fitting_parcel(shop, recipient)
+    else about_stall(shop)
+    else about_heel(shop)
+    else about_wrap(shop)
+    else next_step(shop, recipient else return "Catch your breath.")
 }
 
-// What's wrong with the parcel, or none if there's nothing that more slices can't put right.
-fn about_parcel(shop: Shop, customer: Customer) -> Text? {
-  (order, parcel) = (shop.item_in_hand(customer), shop.stock.scale)
-  refusal = try shop.refusal(customer)
-  is_about_food = refusal is :wrong_food | :mixed_foods | :already_bagged
-  fault = if is_about_food { refusal } else { try lasting_fault(order, parcel) }
-  complaint = "{words.complaint(fault)} for No. {customer.number}."
-  if not shop.can_put_back() {
-    return "{complaint} Free a tray or scrap what's on the scale."
-  }
-
-  if fault == :under(:weight) { return "Too light. Swap a slice for a thicker one." }
-  if shop.line.waiting().size == 1 { return "{complaint} Put some back." }
-  "{complaint} Put some back, or click another ticket."
+// This order is a rule too. It uses what has been cut, or is being cut, before it asks for more.
+fn next_step(shop: Shop, recipient: Customer) -> Text {
+  (item, who) = (shop.item_in_hand(recipient), "No. {recipient.number}")
+  about_spoiled_parcel(shop, recipient, item, who)
+    else about_trays(shop, item, who)
+    else about_run(shop)
+    else about_clamp(shop, item, who)
+    else about_dial(shop, item, who)
+    else what_to_cut(shop, item, who)
 }
 
-// A fault that more slices can't put right. It needn't be the first that the customer would name.
-fn lasting_fault(order: Order, parcel: [Slice]) -> Fault? {
-  if order.fault(parcel) == :wrong_food { return :wrong_food }
-  has_room = order.tolerance(:count).map(count => parcel.size < count.high) else true
-  faults = order.tolerances.filter_map(tolerance => tolerance.fault(parcel))
+fn about_fitting_parcel(shop: Shop, recipient: Customer?) -> Text? {
+  if not shop.is_scale_free() or shop.refusal(try recipient) is not none { return none }
+  number = try recipient?.number
+  next = if shop.can_wrap(number) { "Wrap it." } else { wait_for_hands }
+  "That fits No. {number}'s ticket. {next}"
+}
+
+fn about_stall(shop: Shop) -> Text? {
+  if not shop.is_stalled() { return none }
+  remedy = if shop.is_scale_free() { "Weigh or scrap" } else { "Scrap" }
+  "Every tray is taken. {remedy} one, and the slicer will go on."
+}
+
+// Only a piece that has run out leaves the clamp empty and the blade dirty.
+fn about_heel(shop: Shop) -> Text? {
+  if shop.slicer.food is not none { return none }
+  food = try shop.slicer.residue
+  next = if shop.can_clamp(food) { "There's a fresh piece in the case." } else { wait_for_hands }
+  "The {food.name} is down to its heel. {next}"
+}
+
+fn about_wrap(shop: Shop) -> Text? {
+  if shop.is_scale_free() { none } else { "The slicer can cut for the next ticket while you wrap." }
+}
+
+fn about_spoiled_parcel(shop: Shop, recipient: Customer, item: Order, who: Str) -> Text? {
+  refusal = try shop.refusal(recipient)
+  fault = match refusal {
+    // Only the whole ticket can tell these apart, and no added slice puts them right.
+    :wrong_food | :mixed_foods | :already_bagged => refusal
+
+    // A customer names just one fault, and "too light" could hide a slice that's too thick.
+    :empty | :under(_) | :over(_) => try lasting_fault(item, shop.stock.scale)
+  }
+
+  way_out(shop, :spoiled(fault), who)
+}
+
+// A fault that more slices can't put right.
+fn lasting_fault(item: Order, parcel: [Slice]) -> Fault? {
+  if item.fault(parcel) == :wrong_food { return :wrong_food }
+  has_room = item.tolerance(:count).map(count => parcel.size < count.high) else true
+  faults = item.tolerances.filter_map(tolerance => tolerance.fault(parcel))
   faults.first_where(fault => not (has_room and fault is :under(:weight) | :under(:count)))
 }
 
+fn about_trays(shop: Shop, item: Order, who: Str) -> Text? {
+  index = try shop.stock.trays.find_where(tray => is_worth_weighing(item, shop.stock.scale, tray))
+  "Weigh slices from tray {index + 1} until they fit {who}'s ticket."
+}
+
 // Whether weighing this tray from the top finishes the parcel, or at least goes toward it.
-fn is_worth_weighing(order: Order, parcel: [Slice], tray: [Slice]) -> Bool {
+fn is_worth_weighing(item: Order, parcel: [Slice], tray: [Slice]) -> Bool {
   var heap: List<Slice> = copy parcel
   for slice in reverse tray {
     heap.push(slice)
-    if order.fault(heap) is none { return true }
+    if item.fault(heap) is none { return true }
   }
 
-  not tray.is_empty() and lasting_fault(order, heap) is none
+  not tray.is_empty() and lasting_fault(item, heap) is none
 }
 
-fn about_slicing(shop: Shop, customer: Customer) -> Text {
-  (order, who) = (shop.item_in_hand(customer), "No. {customer.number}")
-  parcel = shop.stock.scale
-  for index, tray in shop.stock.trays {
-    if is_worth_weighing(order, parcel, tray) {
-      return "Weigh slices from tray {index + 1} until they fit {who}'s ticket."
-    }
-  }
+fn about_run(shop: Shop) -> Text? {
+  if shop.slicer.slices_to_cut == 0 { return none }
+  "The slicer stops by itself. Look along the line for more of the same."
+}
 
-  if shop.slicer.slices_to_cut > 0 {
-    return "The slicer stops by itself. Look along the line for more of the same."
-  }
+fn about_clamp(shop: Shop, item: Order, who: Str) -> Text? {
+  if shop.slicer.food == item.food { return none }
+  "{who} wants {item.food.name}. Click it in the case to clamp it."
+}
 
-  if shop.slicer.food != order.food {
-    return "{who} wants {order.food.name}. Click it in the case to clamp it."
-  }
+fn about_dial(shop: Shop, item: Order, who: Str) -> Text? {
+  cut = try item.tolerance(:thickness)
+  if cut.allows(shop.slicer.thickness) { return none }
+  "Set the dial to {words.tolerance(cut)} for {who}."
+}
 
-  if order.tolerance(:thickness) is some(cut) and not cut.allows(shop.slicer.thickness) {
-    return "Set the dial to {words.tolerance(cut)} for {who}."
-  }
-
-  next = next_slice(shop, order.food)
+// What to press on the keypad, or why no number would do.
+fn what_to_cut(shop: Shop, item: Order, who: Str) -> Text {
+  (parcel, next) = (shop.stock.scale, next_slice(shop, item.food))
   about = "about {next.grams} g"
-  fewest = slices_needed(order, parcel, next) else {
-    return if parcel.is_empty() {
-      "Slices of {about} won't fit {who}'s ticket. Turn the dial, or mix two thicknesses."
-    } else {
-      remedy = if shop.can_put_back() { "swap a slice" } else { "free a tray" }
-      "More slices of {about} won't fit {who}'s ticket. Turn the dial, or {remedy}."
-    }
+  fewest = slices_needed(item, parcel, next) else {
+    if not parcel.is_empty() { return way_out(shop, :no_count_fits(next.grams), who) }
+    return "Slices of {about} won't fit {who}'s ticket. Turn the dial, or mix two thicknesses."
   }
 
-  weight = order.tolerance(:weight) else return "Press the number of slices that {who} still needs."
-
+  weight = item.tolerance(:weight) else return "Press the number of slices that {who} still needs."
   goal = "bring the scale to {words.tolerance(weight)}"
   if fewest > longest_run {
     return "Slices are {about}. Press {longest_run}, and more will be needed to {goal}."
   }
 
   "How many slices of {about} will {goal}? Press that number."
+}
+
+// Why the slices on the scale can't be finished as they are.
+type DeadEnd = spoiled(Fault) | no_count_fits(next_grams: Int)
+
+// A slice can come off the scale only if there's a tray for it to go back to.
+fn way_out(shop: Shop, dead_end: DeadEnd, who: Str) -> Text {
+  can_put_back = shop.can_put_back()
+  match dead_end {
+    :spoiled(:under(:weight)) if can_put_back => "Too light. Swap a slice for a thicker one."
+    :spoiled(fault) => {
+      remedy = if not can_put_back {
+        "Free a tray or scrap what's on the scale"
+      } else if shop.line.waiting().size == 1 {
+        "Put some back"
+      } else {
+        "Put some back, or click another ticket"
+      }
+
+      "{words.complaint(fault)} for {who}. {remedy}."
+    }
+    :no_count_fits(grams) => {
+      remedy = if can_put_back { "swap a slice" } else { "free a tray" }
+      "More slices of about {grams} g won't fit {who}'s ticket. Turn the dial, or {remedy}."
+    }
+  }
 }
