@@ -1,8 +1,8 @@
 // A sentence about what to do next, so that the game can be learned by playing it. Each `about_`
 // function covers one thing, and returns none if that needs no advice.
 import ./rules/forecast { next_slice, slices_needed }
+import ./rules/item { Fault, Item }
 import ./rules/line { Customer }
-import ./rules/order { Fault, Order }
 import ./rules/piece { Slice }
 import ./rules/shop { Shop }
 import ./rules/slicer { longest_run }
@@ -58,7 +58,7 @@ fn about_wrap(shop: Shop) -> Text? {
   if shop.is_scale_free() { none } else { "The slicer can cut for the next ticket while you wrap." }
 }
 
-fn about_spoiled_parcel(shop: Shop, recipient: Customer, item: Order, who: Str) -> Text? {
+fn about_spoiled_parcel(shop: Shop, recipient: Customer, item: Item, who: Str) -> Text? {
   refusal = try shop.refusal(recipient)
   fault = match refusal {
     // Only the whole ticket can tell these apart, and no added slice puts them right.
@@ -72,20 +72,20 @@ fn about_spoiled_parcel(shop: Shop, recipient: Customer, item: Order, who: Str) 
 }
 
 // A fault that more slices can't put right.
-fn lasting_fault(item: Order, parcel: [Slice]) -> Fault? {
+fn lasting_fault(item: Item, parcel: [Slice]) -> Fault? {
   if item.fault(parcel) == :wrong_food { return :wrong_food }
   has_room = item.tolerance(:count).map(count => parcel.size < count.high) else true
   faults = item.tolerances.filter_map(tolerance => tolerance.fault(parcel))
   faults.first_where(fault => not (has_room and fault is :under(:weight) | :under(:count)))
 }
 
-fn about_trays(shop: Shop, item: Order, who: Str) -> Text? {
+fn about_trays(shop: Shop, item: Item, who: Str) -> Text? {
   index = try shop.stock.trays.find_where(tray => is_worth_weighing(item, shop.stock.scale, tray))
   "Weigh slices from tray {index + 1} until they fit {who}'s ticket."
 }
 
 // Whether weighing this tray from the top finishes the parcel, or at least goes toward it.
-fn is_worth_weighing(item: Order, parcel: [Slice], tray: [Slice]) -> Bool {
+fn is_worth_weighing(item: Item, parcel: [Slice], tray: [Slice]) -> Bool {
   var heap: List<Slice> = copy parcel
   for slice in reverse tray {
     heap.push(slice)
@@ -100,19 +100,19 @@ fn about_run(shop: Shop) -> Text? {
   "The slicer stops by itself. Look along the line for more of the same."
 }
 
-fn about_clamp(shop: Shop, item: Order, who: Str) -> Text? {
+fn about_clamp(shop: Shop, item: Item, who: Str) -> Text? {
   if shop.slicer.food == item.food { return none }
   "{who} wants {item.food.name}. Click it in the case to clamp it."
 }
 
-fn about_dial(shop: Shop, item: Order, who: Str) -> Text? {
+fn about_dial(shop: Shop, item: Item, who: Str) -> Text? {
   cut = try item.tolerance(:thickness)
   if cut.allows(shop.slicer.thickness) { return none }
   "Set the dial to {words.tolerance(cut)} for {who}."
 }
 
 // What to press on the keypad, or why no number would do.
-fn what_to_cut(shop: Shop, item: Order, who: Str) -> Text {
+fn what_to_cut(shop: Shop, item: Item, who: Str) -> Text {
   (parcel, next) = (shop.stock.scale, next_slice(shop, item.food))
   about = "about {next.grams} g"
   fewest = slices_needed(item, parcel, next) else {

@@ -3,8 +3,8 @@ import ./advice { advice }
 import ./helpers/samples { slices }
 import ./helpers/shop_steps { shop_with, wrap }
 import ./rules/day { Day }
+import ./rules/item { Item }
 import ./rules/line { Person }
-import ./rules/order { Order }
 import ./rules/piece { Slice, weigh }
 import ./rules/shop { Shop }
 import ./rules/slicer { Run, Thickness, longest_run }
@@ -14,20 +14,20 @@ data Attempt { thickness: Thickness, cut: Run, tray: TrayNumber, weighed: Run, i
 type Attempts = List<Attempt> where it.size <= 5
 
 // Whether any slices at all could be added to make a parcel that's bought.
-fn can_be_finished(order: Order, parcel: [Slice]) -> Bool {
-  missing = max(0, (order.tolerance(:weight)?.low else 0) - weigh(parcel))
-  thickness = order.tolerance(:thickness)?.low else 4
+fn can_be_finished(item: Item, parcel: [Slice]) -> Bool {
+  missing = max(0, (item.tolerance(:weight)?.low else 0) - weigh(parcel))
+  thickness = item.tolerance(:thickness)?.low else 4
   for count in 0..=12 {
     weights = List.filled_by(count, index => if index == 0 { missing } else { 0 })
-    if order.fault(parcel + slices(order.food, thickness, weights)) is none { return true }
+    if item.fault(parcel + slices(item.food, thickness, weights)) is none { return true }
   }
 
   false
 }
 
-fn weigh_until_it_fits(start: Shop, order: Order, tray: TrayNumber) -> List<Slice> {
+fn weigh_until_it_fits(start: Shop, item: Item, tray: TrayNumber) -> List<Slice> {
   var shop = copy start
-  while order.fault(shop.stock.scale) is not none and not shop.stock.trays[tray].is_empty() {
+  while item.fault(shop.stock.scale) is not none and not shop.stock.trays[tray].is_empty() {
     shop.weigh_one(tray)
   }
 
@@ -35,12 +35,12 @@ fn weigh_until_it_fits(start: Shop, order: Order, tray: TrayNumber) -> List<Slic
 }
 
 // The fewest slices like the next one that would make a parcel that's bought, tried one by one.
-fn fewest_to_cut(shop: Shop, order: Order) -> Int? {
+fn fewest_to_cut(shop: Shop, item: Item) -> Int? {
   food = try shop.slicer.food
   grams = shop.stock.open_piece(food).next_slice_grams(shop.slicer.thickness)
   for count in 1..=100 {
     added = slices(food, shop.slicer.thickness, List.filled(count, grams))
-    if order.fault(shop.stock.scale + added) is none { return count }
+    if item.fault(shop.stock.scale + added) is none { return count }
   }
 
   none
@@ -48,23 +48,23 @@ fn fewest_to_cut(shop: Shop, order: Order) -> Int? {
 
 fn check_advice(shop: Shop) {
   customer = shop.line.customers[0]
-  (order, said) = (shop.item_in_hand(customer), advice(shop, customer))
+  (item, said) = (shop.item_in_hand(customer), advice(shop, customer))
   if said.contains("Wrap it") {
-    expect order.fault(shop.stock.scale) is none and shop.refusal(customer) is none
+    expect item.fault(shop.stock.scale) is none and shop.refusal(customer) is none
     expect shop.can_wrap(1)
   }
 
-  if said.contains("Put some back") { expect not can_be_finished(order, shop.stock.scale) }
+  if said.contains("Put some back") { expect not can_be_finished(item, shop.stock.scale) }
   if said.contains("Press") {
     // It owns up to a second run exactly when no key would do.
-    expect fewest_to_cut(shop, order) is some(count)
+    expect fewest_to_cut(shop, item) is some(count)
       and said.contains("more will be needed") == (count > longest_run)
   }
 
-  if said.contains("won't fit") { expect fewest_to_cut(shop, order) is none }
+  if said.contains("won't fit") { expect fewest_to_cut(shop, item) is none }
   for tray in 0..3 {
     if said.contains("from tray {tray + 1}") {
-      expect can_be_finished(order, weigh_until_it_fits(shop, order, tray))
+      expect can_be_finished(item, weigh_until_it_fits(shop, item, tray))
     }
   }
 }

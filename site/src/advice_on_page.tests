@@ -6,7 +6,7 @@ import ./helpers/page_steps {
 
 with test_tabs
 
-test "the advice leads a newcomer through their first order" {
+test "the advice leads a newcomer through their first ticket" {
   tab = open_shop()
   expect advice_on(tab) == "No. 1 wants bacon. Click it in the case to clamp it."
   tab.click("Clamp the bacon")
@@ -101,7 +101,7 @@ fn open_with_bacon_scrapped(count: Int) -> BrowserTab {
   tab
 }
 
-test "the advice says to press 12 when an order takes more than one run" {
+test "the advice says to press 12 when an item takes more than one run" {
   tab = open_with_bacon_scrapped(12)
   expect advice_on(tab)
     == "Slices are about 12 g. Press 12, and more will be needed to bring the scale to 151–199 g."

@@ -62,12 +62,12 @@ fn remark(customer: Customer, happening: Happening) -> Text? {
 }
 
 fn request(ticket: Ticket) -> Text {
-  order = ticket.items[0]
-  if ticket.items.get(1) is some(second) { return "{order.food.label} and {second.food.name}?" }
-  asked = order.tolerances[0]
+  item = ticket.items[0]
+  if ticket.items.get(1) is some(second) { return "{item.food.label} and {second.food.name}?" }
+  asked = item.tolerances[0]
   match asked.measure {
-    :weight => "{(asked.low + asked.high) / 2} g of {order.food.name}?"
-    :count => "{asked.low} slices of {order.food.name}."
-    :thickness => "{order.food.label}, {words.dial(asked.low)} mm exactly."
+    :weight => "{(asked.low + asked.high) / 2} g of {item.food.name}?"
+    :count => "{asked.low} slices of {item.food.name}."
+    :thickness => "{item.food.label}, {words.dial(asked.low)} mm exactly."
   }
 }

@@ -3,7 +3,7 @@ import ./helpers/page_steps { open_shop }
 
 with test_tabs
 
-test "an order can be served out of turn by keys alone" {
+test "a customer can be served out of turn by keys alone" {
   tab = open_shop()
   for key in ["b", "6", "shift+n"] { tab.press(key) }
   wait(7s)

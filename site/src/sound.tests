@@ -9,7 +9,7 @@ test "the sound stays off after a reload" with test_tabs {
   expect tab.attribute("Sound", "aria-pressed") == "false"
 }
 
-test "an order can be served with the sound on" with test_tabs {
+test "a customer can be served with the sound on" with test_tabs {
   set_time_limit(120s)
   tab = open_shop()
   tab.click("Sound")

@@ -1,5 +1,5 @@
 // How figures are written on the page.
-import ./rules/order { Fault, Measure, Tolerance }
+import ./rules/item { Fault, Measure, Tolerance }
 import ./rules/piece { layers_per_millimeter, millimeters }
 
 pub fn money(cents: Int) -> Text {

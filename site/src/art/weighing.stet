@@ -1,5 +1,5 @@
 // Slices lying on paper, and the scale that they're weighed on.
-import ../rules/order { Tolerance }
+import ../rules/item { Tolerance }
 import ../rules/piece { Piece, Slice, weigh }
 import ./foods { Face }
 

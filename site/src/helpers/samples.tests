@@ -1,8 +1,8 @@
-// Orders, people, parcels and days that several files' tests use.
+// Items, people, parcels and days that several files' tests use.
 import ../rules/day { Day }
 import ../rules/food { Food }
+import ../rules/item { Item, Tolerance }
 import ../rules/line { Person }
-import ../rules/order { Order, Tolerance }
 import ../rules/piece { Slice }
 import ../rules/ticket { Ticket }
 
@@ -10,9 +10,9 @@ pub fn slices(food: Food, thickness: Int, weights: [Int]) -> List<Slice> {
   weights.map(grams => Slice { piece_id: 0, food, thickness, grams, depth: 0.0, cut_at: 0 })
 }
 
-// An order for exactly this many slices, of 2 to 3 mm.
-pub fn by_count(food: Food, count: Int) -> Order {
-  Order {
+// An item of exactly this many slices, of 2 to 3 mm.
+pub fn by_count(food: Food, count: Int) -> Item {
+  Item {
     food,
     tolerances: [
       Tolerance { measure: :count, low: count, high: count },
@@ -21,23 +21,23 @@ pub fn by_count(food: Food, count: Int) -> Order {
   }
 }
 
-// Each order that anyone places in the week, once.
-pub fn all_orders() -> List<Order> {
-  var orders = List<Order>()
+// Each item that anyone asks for in the week, once.
+pub fn all_items() -> List<Item> {
+  var items = List<Item>()
   for day in Day.all {
     for seed in 0..100 {
       for arrival in day.arrivals(seed) {
         for item in arrival.person.ticket.items {
-          if not orders.has(item) { orders.push(item) }
+          if not items.has(item) { items.push(item) }
         }
       }
     }
   }
 
-  orders
+  items
 }
 
-pub fn asking_for(take items: List<Order>, patience: Int = 600) -> Person {
+pub fn asking_for(take items: List<Item>, patience: Int = 600) -> Person {
   Person { name: "Ada", looks: 0, ticket: Ticket { items }, patience }
 }
 

@@ -10,7 +10,7 @@ import ../helpers/shop_steps {
 import ./clock { seconds }
 import ./day { Arrival }
 import ./food { Food }
-import ./order { Fault, Order, Tolerance }
+import ./item { Fault, Item, Tolerance }
 import ./piece { Piece, weigh }
 import ./report { Totals, accounts, grams_wasted }
 import ./shop { Shop }
@@ -20,7 +20,7 @@ const arrival_time = seconds(24)
 
 // Unless a test says otherwise, the other two outlast No. 2.
 fn open(at: Int = arrival_time, others_seconds: Int = 120) -> Shop {
-  ham = Order {
+  ham = Item {
     food: :ham,
     tolerances: [
       Tolerance { measure: :weight, low: 88, high: 112 },

@@ -2,8 +2,8 @@
 import random { Rng }
 import ./clock { closing_time, seconds }
 import ./food { Food }
+import ./item { Item, Tolerance }
 import ./line { Person }
-import ./order { Order, Tolerance }
 import ./slicer { longest_run, thickest, thinnest }
 import ./ticket { Ticket }
 
@@ -35,10 +35,10 @@ const names: List<Text> = [
 ]
 
 // A ticket has two lines, about different things, and neither asks for what the slicer can't do.
-spec fn is_reasonable(order: Order) -> Bool {
-  order.tolerances.size == 2
-    and order.tolerances[0].measure != order.tolerances[1].measure
-    and every limit in order.tolerances {
+spec fn is_reasonable(item: Item) -> Bool {
+  item.tolerances.size == 2
+    and item.tolerances[0].measure != item.tolerances[1].measure
+    and every limit in item.tolerances {
       match limit.measure {
         :weight => limit.low > 0 and limit.high - limit.low >= 12
         :count => 1 <= limit.low <= limit.high <= longest_run
@@ -60,7 +60,7 @@ pub fn Day.arrivals(self, seed: Int) -> List<Arrival> {
     person = Person {
       name,
       looks: rng.below(1_000_000),
-      ticket: Ticket { items: [generate_order(self, Food.all, edit rng)] },
+      ticket: Ticket { items: [generate_item(self, Food.all, edit rng)] },
       patience: seconds(@patience - 8 + rng.below(17)),
     }
 
@@ -77,7 +77,7 @@ pub fn Day.arrivals(self, seed: Int) -> List<Arrival> {
 
 fn with_second_item(person: Person, day: Day, edit rng: Rng) -> Person {
   first = person.ticket.items[0]
-  second = generate_order(day, Food.all.filter(food => food != first.food), edit rng)
+  second = generate_item(day, Food.all.filter(food => food != first.food), edit rng)
   Person {
     ..person,
     ticket: Ticket { items: [first, second] },
@@ -94,7 +94,7 @@ fn arrival_time(index: Int, count: Int, edit rng: Rng) -> Int {
   (share_of_day * F64(closing_time)).to_int_clamped(0, closing_time - 1)
 }
 
-fn generate_order(day: Day, foods: [Food], edit rng: Rng) -> Order {
+fn generate_item(day: Day, foods: [Food], edit rng: Rng) -> Item {
   claim is_reasonable(result)
 
   food = foods[rng.below(foods.size)]
@@ -105,7 +105,7 @@ fn generate_order(day: Day, foods: [Food], edit rng: Rng) -> Order {
     else => by_count_and_weight(day, edit rng)
   }
 
-  Order { food, tolerances }
+  Item { food, tolerances }
 }
 
 fn by_thickness(edit rng: Rng) -> List<Tolerance> {

@@ -1,5 +1,5 @@
 import ../helpers/cut_planner { cuts_for }
-import ../helpers/samples { all_orders, asking_for }
+import ../helpers/samples { all_items, asking_for }
 import ../helpers/shop_steps { cut, cut_and_weigh, pass, wrap }
 import ./shop { Shop }
 import ./slicer { Thickness }
@@ -40,9 +40,9 @@ test "a seed brings the people, times and first items that it did before there w
     == [194287010677, 242190565347, 283113552027, 317350044922, 385167165342, 451857098659]
 }
 
-test "a day's second items range over just the same orders as its first" {
+test "a day's second items range over just the same ones as its first" {
   day = Day.all[each(1..6)]
-  var firsts = Set<Order>(), others = Set<Order>()
+  var firsts = Set<Item>(), others = Set<Item>()
   for seed in 0..1000 {
     for arrival in day.arrivals(seed) {
       _ = firsts.add(arrival.person.ticket.items[0])
@@ -53,12 +53,12 @@ test "a day's second items range over just the same orders as its first" {
   expect firsts == others
 }
 
-test "every order of the week can be filled from every half millimeter of a piece" {
+test "every item of the week can be filled from every half millimeter of a piece" {
   set_time_limit(120s)
-  orders = all_orders()
+  items = all_items()
 
   // For each food there are 48 by weight, 12 by count, 5 by thickness and 14 by count and weight.
-  expect orders.size == 3 * 79
+  expect items.size == 3 * 79
 
   // These first draw a bacon so thin that four of the thickest slices can be too light.
   thin_bacons: List<Int> = [4490, 11836, 13363, 17267]
@@ -66,9 +66,9 @@ test "every order of the week can be filled from every half millimeter of a piec
     for food in Food.all {
       var stock = Stock(seed), piece = copy stock.open_piece(food)
       stock.replace_piece(food, 0)
-      wanted = orders.filter(order => order.food == food)
+      wanted = items.filter(item => item.food == food)
       while not piece.is_down_to_heel() {
-        expect wanted.filter(order => cuts_for(order, piece, stock.open_piece(food)) is none) == []
+        expect wanted.filter(item => cuts_for(item, piece, stock.open_piece(food)) is none) == []
         _ = piece.cut(1)
       }
     }
@@ -100,19 +100,19 @@ fn throw_away(edit shop: Shop, food: Food, thickness: Thickness) {
   shop.bin_tray(0)
 }
 
-fn plan(shop: Shop, order: Order) -> List<Thickness>? {
+fn plan(shop: Shop, item: Item) -> List<Thickness>? {
   var later = copy shop.stock
-  later.replace_piece(order.food, shop.now)
-  cuts_for(order, shop.stock.open_piece(order.food), later.open_piece(order.food))
+  later.replace_piece(item.food, shop.now)
+  cuts_for(item, shop.stock.open_piece(item.food), later.open_piece(item.food))
 }
 
 // Plays each item's plan on the real slicer, and says whether No. 1 bought the parcels.
 fn is_served(edit shop: Shop) -> Bool {
-  for order in shop.unfilled(shop.line.customers[0]) {
-    cuts = plan(shop, order) else return false
+  for item in shop.unfilled(shop.line.customers[0]) {
+    cuts = plan(shop, item) else return false
     for thickness in cuts {
       shop.set_dial(thickness)
-      cut_and_weigh(edit shop, order.food, 1)
+      cut_and_weigh(edit shop, item.food, 1)
     }
 
     wrap(edit shop, 1)
@@ -121,11 +121,11 @@ fn is_served(edit shop: Shop) -> Bool {
   shop.line.customers[0].status is :served(_)
 }
 
-test "the least patient customer can be served any order, even as the piece runs out" {
+test "the least patient customer can be served any item, even as the piece runs out" {
   set_time_limit(120s)
-  for seed, order in all_orders() {
+  for seed, item in all_items() {
     for layers_left in [14, 15, 25, 26, 50, 90] {
-      person = asking_for([order], patience: seconds(47))
+      person = asking_for([item], patience: seconds(47))
       var shop = shop_for(person, seed, layers_left)
       expect is_served(edit shop)
     }

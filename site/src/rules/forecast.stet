@@ -1,7 +1,7 @@
 // What more slices like the next one would be good for.
 import ./food { Food }
+import ./item { Item, Tolerance }
 import ./line { Customer }
-import ./order { Order, Tolerance }
 import ./piece { Slice, weigh }
 import ./shop { Shop }
 
@@ -16,32 +16,32 @@ pub fn next_slice(shop: Shop, food: Food) -> Slice {
 spec fn copies(slice: Slice, count: Int) -> [Slice] { range_list(0, count).map(_ => slice) }
 
 // Whether adding this many copies of the slice, and at least one, makes a parcel that fits.
-spec fn fits_with(order: Order, parcel: [Slice], slice: Slice, count: Int) -> Bool {
-  count >= 1 and order.is_met_by(parcel + copies(slice, count))
+spec fn fits_with(item: Item, parcel: [Slice], slice: Slice, count: Int) -> Bool {
+  count >= 1 and item.is_met_by(parcel + copies(slice, count))
 }
 
 // The fewest more slices like this one that make the parcel fit, or none if no number does.
-pub fn slices_needed(order: Order, parcel: [Slice], slice: Slice) -> Int? {
+pub fn slices_needed(item: Item, parcel: [Slice], slice: Slice) -> Int? {
   require slice.grams > 0
-  claim if result is some(fewest) { fits_with(order, parcel, slice, fewest) }
+  claim if result is some(fewest) { fits_with(item, parcel, slice, fewest) }
   claim every count: Int {
-    if fits_with(order, parcel, slice, count) { result is some(fewest) and fewest <= count }
+    if fits_with(item, parcel, slice, count) { result is some(fewest) and fewest <= count }
   }
 
   // Once every lower limit is reached, another slice can only do harm.
-  needs = order.tolerances.map(limit => slices_to_reach(limit, parcel, slice))
+  needs = item.tolerances.map(limit => slices_to_reach(limit, parcel, slice))
   fewest = max(1, needs.max() else 1)
   proof weight_with(parcel, slice, fewest)
   prove every count: Int {
-    if fits_with(order, parcel, slice, count) {
-      fewest <= count and fits_with(order, parcel, slice, fewest)
+    if fits_with(item, parcel, slice, count) {
+      fewest <= count and fits_with(item, parcel, slice, fewest)
     }
   } by {
     weight_with(parcel, slice, count)
     prove fewest <= count
   }
 
-  if order.fault(parcel + List.filled(fewest, slice)) is none { fewest } else { none }
+  if item.fault(parcel + List.filled(fewest, slice)) is none { fewest } else { none }
 }
 
 proof fn weight_with(parcel: [Slice], slice: Slice, count: Int) {

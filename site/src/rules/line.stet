@@ -1,7 +1,7 @@
 // Everyone who has taken a number today, and how they were treated.
 import ./clock { seconds }
 import ./food { cents_for }
-import ./order { Fault, Order }
+import ./item { Fault, Item }
 import ./piece { Slice, weigh }
 import ./ticket { Ticket }
 
@@ -74,7 +74,7 @@ pub fn Customer.cents_paid(self) -> Int {
   if @status is :served(sale) { price(sale.bag) + price(sale.parcel) } else { 0 }
 }
 
-spec fn cents_due(item: Order, parcel: [Slice]) -> Int {
+spec fn cents_due(item: Item, parcel: [Slice]) -> Int {
   (parcel.sum(slice => slice.grams) * item.food.price + 50) / 100
 }
 
@@ -111,7 +111,7 @@ pub type Line { pub readonly customers: List<Customer> }
       customer.number < later <= @customers.size and @customers[later - 1].status is :served(_)
     }
   }
-  // Nobody loses their place or has their order changed, and whoever has left is never touched.
+  // Nobody loses their place or has their ticket changed, and whoever has left is never touched.
   // No taste is forgotten.
   claim every method { @carries_on(old self) }
 

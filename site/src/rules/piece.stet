@@ -77,7 +77,7 @@ fn Piece.has_varied_slices(self) -> Bool {
   Set.of(weights).size * 2 > weights.size
 }
 
-// Saturday's order for four slices needs 74 g, and the dial stops at 6 mm.
+// Saturday's item of four slices needs 74 g, and the dial stops at 6 mm.
 fn Piece.is_stout_enough(self) -> Bool {
   stretch = 4 * 6 * layers_per_millimeter
   for start in 0..=@layers.size - stretch {

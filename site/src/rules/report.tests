@@ -1,8 +1,8 @@
 import ../helpers/samples { slices, wanting }
 import ../helpers/shop_steps { cut, pass, serve, shop_with }
+import ./item { Item }
 import ./line { Customer }
 import ./move { Move }
-import ./order { Order }
 import ./piece { Piece, Slice }
 import ./slicer { Run, Thickness }
 
@@ -12,7 +12,7 @@ const thinking_time = 10
 type Habit = in_turn | combining
 
 // The next item to cut for someone, which is the food on the blade if they want that.
-fn next_item(shop: Shop, customer: Customer) -> Order? {
+fn next_item(shop: Shop, customer: Customer) -> Item? {
   var items = shop.unfilled(customer)
   if customer.number == shop.wrapping_for() {
     items.retain(item => item.fault(shop.stock.scale) is not none)
@@ -28,12 +28,12 @@ fn choose(shop: Shop, habit: Habit) -> Customer? {
   waiting.first()
 }
 
-fn plan(order: Order, piece: Piece) -> (Thickness, Run) {
+fn plan(item: Item, piece: Piece) -> (Thickness, Run) {
   for thickness in reverse 2..=12 {
     var rest = copy piece, parcel = List<Slice>()
     for count in 1..=12 {
-      parcel.append(slices(order.food, thickness, [rest.cut(thickness)]))
-      if order.fault(parcel) is none { return (thickness, count) }
+      parcel.append(slices(item.food, thickness, [rest.cut(thickness)]))
+      if item.fault(parcel) is none { return (thickness, count) }
     }
   }
 
@@ -42,17 +42,17 @@ fn plan(order: Order, piece: Piece) -> (Thickness, Run) {
 }
 
 fn fill(edit shop: Shop, customer: Customer) {
-  order = next_item(shop, customer) else customer.person.ticket.items[0]
-  while shop.slicer.food != order.food and not shop.can_clamp(order.food) { shop.tick() }
-  shop.clamp(order.food)
-  (thickness, count) = plan(order, shop.stock.open_piece(order.food))
+  item = next_item(shop, customer) else customer.person.ticket.items[0]
+  while shop.slicer.food != item.food and not shop.can_clamp(item.food) { shop.tick() }
+  shop.clamp(item.food)
+  (thickness, count) = plan(item, shop.stock.open_piece(item.food))
   pass(edit shop, thinking_time)
   shop.set_dial(thickness)
   shop.run(count)
   while (shop.is_running() or shop.chore is not none) and not shop.is_over() { shop.tick() }
   shop.weigh_all(0)
   pass(edit shop, thinking_time)
-  if order.fault(shop.stock.scale) is none { shop.wrap(customer.number) }
+  if item.fault(shop.stock.scale) is none { shop.wrap(customer.number) }
   shop.bin_scale()
 }
 

@@ -10,8 +10,8 @@
 import ./clock { closing_time, seconds }
 import ./day { Arrival }
 import ./food { Food }
+import ./item { Fault, Item }
 import ./line { Customer, Line }
-import ./order { Fault, Order }
 import ./piece { Slice }
 import ./slicer { Run, Slicer, Thickness, thickest }
 import ./stated

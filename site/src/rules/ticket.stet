@@ -1,10 +1,10 @@
 // All that one customer asks for. Each item is its own parcel, and of two, the first that's
 // accepted waits in a bag. A bag with no slices is no bag at all.
 import ./food { Food }
-import ./order { Fault, Order }
+import ./item { Fault, Item }
 import ./piece { Slice }
 
-pub data Ticket { items: List<Order> }
+pub data Ticket { items: List<Item> }
   where items.size == 1 or (items.size == 2 and items[0].food != items[1].food)
 
 // A bag holds nothing, or a fitting parcel for one item of two.
@@ -57,13 +57,13 @@ pub fn Ticket.fault(self, bag: [Slice], parcel: [Slice]) -> Fault? {
   if is_bagged(item, bag) { :already_bagged } else { item.fault(parcel) }
 }
 
-fn Ticket.item_of(self, food: Food) -> read Order? { @items.first_where(item => item.food == food) }
+fn Ticket.item_of(self, food: Food) -> read Item? { @items.first_where(item => item.food == food) }
 
-pub fn Ticket.unfilled(self, bag: [Slice]) -> List<Order> {
+pub fn Ticket.unfilled(self, bag: [Slice]) -> List<Item> {
   @items.filter(item => not is_bagged(item, bag))
 }
 
 // Whether the next parcel that's accepted would go in the bag, and not complete a sale.
 pub fn Ticket.needs_bag(self, bag: [Slice]) -> Bool { @items.size == 2 and bag.is_empty() }
 
-pub fn is_bagged(item: Order, bag: [Slice]) -> Bool { bag.any(slice => slice.food == item.food) }
+pub fn is_bagged(item: Item, bag: [Slice]) -> Bool { bag.any(slice => slice.food == item.food) }

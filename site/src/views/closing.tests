@@ -59,12 +59,13 @@ fn serve_everyone(tab: BrowserTab, day: Day, week: Int, after_sale: fn(Int)) -> 
   seed = seed_of(day, week)
   var stock = Stock(seed), grams = 0
   for index, arrival in day.arrivals(seed) {
-    (order, food) = (arrival.person.ticket.items[0], arrival.person.ticket.items[0].food)
+    item = arrival.person.ticket.items[0]
+    food = item.food
     expect becomes_true(1m, () => tab.is_visible("Wrap for No. {index + 1}"))
     var later = copy stock
     later.replace_piece(food, 0)
-    cuts = cuts_for(order, stock.open_piece(food), later.open_piece(food))
-    for thickness in cuts else panic("an order can't be filled") {
+    cuts = cuts_for(item, stock.open_piece(food), later.open_piece(food))
+    for thickness in cuts else panic("an item can't be filled") {
       set_dial_mm(tab, F64(thickness) / 2.0)
       for key in [food.name.first_bytes(1), "1"] { tab.press(key) }
       expect becomes_true(7s, () => tab.count(css(".contents")) == 1)

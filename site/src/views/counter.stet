@@ -4,8 +4,8 @@ import ../art/weighing { LittleParcel }
 import ../crowd
 import ../game
 import ../rules/clock { ticks_per_second }
+import ../rules/item { Item }
 import ../rules/line { Customer }
-import ../rules/order { Order }
 import ../rules/piece { weigh }
 import ../rules/ticket { is_bagged }
 import ../words
@@ -49,7 +49,7 @@ view Ticket(customer: Customer) {
   >
     <b class="number">"No. {customer.number}"</b>
     for item in customer.person.ticket.items {
-      <Item item={item} bagged_grams={if is_bagged(item, @bag) { weigh(@bag) } else { none }}/>
+      <ItemLines item={item} bagged_grams={if is_bagged(item, @bag) { weigh(@bag) } else { none }}/>
     }
     match customer.status {
       :waiting => <Patience customer={customer}/>
@@ -61,7 +61,7 @@ view Ticket(customer: Customer) {
   </button>
 }
 
-view Item(item: Order, bagged_grams: Int?) {
+view ItemLines(item: Item, bagged_grams: Int?) {
   <span class="item {item.food.name}" class.filled={bagged_grams is not none}>
     <span class="heading">
       <b>{item.food.label}</b>

@@ -2,9 +2,9 @@ import test_tabs { css, wait }
 import ../helpers/page_steps {
   cut_and_weigh, light, open_day, open_shop, open_with_weighed, set_dial_mm, wipe_and_cut, wrap,
 }
-import ../helpers/samples { all_orders, seed_of }
+import ../helpers/samples { all_items, seed_of }
 import ../rules/day { Day }
-import ../rules/order { Measure, Order, Tolerance }
+import ../rules/item { Item, Measure, Tolerance }
 
 // Reads a line such as "Cut 1.5–3 mm" as a player would, with none of the code that wrote it.
 fn read_tolerance(line: Str) -> Tolerance? {
@@ -29,14 +29,14 @@ fn whole_steps(figure: Str, steps_per_unit: F64) -> Int? {
 }
 
 test "every tolerance of the week reads back as the one that decides the sale" {
-  for order in all_orders() {
-    for limit in order.tolerances {
+  for item in all_items() {
+    for limit in item.tolerances {
       expect read_tolerance("{words.measure(limit.measure)} {words.tolerance(limit)}") == limit
     }
   }
 }
 
-test "all week, each ticket prints its own customer's whole order" with test_tabs {
+test "all week, each ticket prints all of its own customer's items" with test_tabs {
   set_time_limit(120s)
   day = Day.all[each(0..6)]
   tab = open_day(day, seed: 4)

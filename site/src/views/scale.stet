@@ -2,8 +2,8 @@
 import icons { Icon }
 import ../art/weighing { FanScale }
 import ../game
+import ../rules/item { Item, Measure }
 import ../rules/line { Customer }
-import ../rules/order { Measure, Order }
 import ../rules/piece { Slice, weigh }
 import ../words
 
@@ -32,7 +32,7 @@ pub view Scale() {
       />
     </div>
     <ul class="checks">
-      if @item is some(item) { <Checks order={item}/> }
+      if @item is some(item) { <Checks item={item}/> }
     </ul>
     <div class="buttons">
       <button
@@ -61,16 +61,16 @@ pub view Scale() {
   </section>
 }
 
-view Checks(order: Order) {
-  live stray = @parcel.first_where(slice => slice.food != order.food)
+view Checks(item: Item) {
+  live stray = @parcel.first_where(slice => slice.food != item.food)
 
   <Check
     is_met={@stray is none}
     reading={if @stray is some(slice) { "has {slice.food.name}" } else { "" }}
   >
-    {order.food.label}
+    {item.food.label}
   </Check>
-  for tolerance in order.tolerances {
+  for tolerance in item.tolerances {
     <Check is_met={tolerance.fault(@parcel) is none} reading={reading(tolerance.measure, @parcel)}>
       "{words.measure(tolerance.measure)} {words.tolerance(tolerance)}"
     </Check>

@@ -7,7 +7,7 @@ pub fn Shop.bag_of(self, customer: Customer) -> [Slice] {
   if customer.status is :served(sale) { sale.bag[..] } else { @stock.bag(customer.number) }
 }
 
-pub fn Shop.unfilled(self, customer: Customer) -> List<Order> {
+pub fn Shop.unfilled(self, customer: Customer) -> List<Item> {
   customer.person.ticket.unfilled(@bag_of(customer))
 }
 

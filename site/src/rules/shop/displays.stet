@@ -30,7 +30,7 @@ pub fn Shop.ticks_until_dry(self, tray: TrayNumber) -> Int {
 
 // The unfilled item that you seem to be working on. Slices come off the top of the scale, so of two
 // foods there, the lower one counts.
-pub fn Shop.item_in_hand(self, customer: Customer) -> Order {
+pub fn Shop.item_in_hand(self, customer: Customer) -> Item {
   claim customer.person.ticket.items.has(result)
   claim every slice in @bag_of(customer) { slice.food != result.food }
 

@@ -9,12 +9,12 @@ pub type Measure = weight | count | thickness
 pub data Tolerance { key measure: Measure, low: Int, high: Int }
 
 // The first tolerance is the one that the customer asked by.
-pub data Order { key food: Food, tolerances: List<Tolerance> }
+pub data Item { key food: Food, tolerances: List<Tolerance> }
 
 pub type Fault = empty | wrong_food | mixed_foods | already_bagged | under(Measure) | over(Measure)
 
 // The rule in the customer's terms, which `Order.fault` is proved to follow.
-pub spec fn Order.is_met_by(self, parcel: [Slice]) -> Bool {
+pub spec fn Item.is_met_by(self, parcel: [Slice]) -> Bool {
   parcel.size > 0
     and (every slice in parcel { slice.food == @food })
     and every limit in @tolerances {
@@ -27,7 +27,7 @@ pub spec fn Order.is_met_by(self, parcel: [Slice]) -> Bool {
 }
 
 // Whether this complaint about the parcel would be true.
-pub spec fn Order.is_fair_complaint(self, fault: Fault, parcel: [Slice]) -> Bool {
+pub spec fn Item.is_fair_complaint(self, fault: Fault, parcel: [Slice]) -> Bool {
   match fault {
     :empty => parcel.size == 0
     :wrong_food => any slice in parcel { slice.food != @food }
@@ -50,7 +50,7 @@ pub spec fn Order.is_fair_complaint(self, fault: Fault, parcel: [Slice]) -> Bool
 }
 
 // The first reason to refuse this parcel, or none if it fits.
-pub fn Order.fault(self, parcel: [Slice]) -> Fault? {
+pub fn Item.fault(self, parcel: [Slice]) -> Fault? {
   claim (result is none) == @is_met_by(parcel)
   claim if result is some(fault) { @is_fair_complaint(fault, parcel) }
 
@@ -80,6 +80,6 @@ fn Tolerance.fault_in(self, reading: Int) -> Fault? {
   if reading < @low { :under(@measure) } else if reading > @high { :over(@measure) } else { none }
 }
 
-pub fn Order.tolerance(self, measure: Measure) -> Tolerance? {
+pub fn Item.tolerance(self, measure: Measure) -> Tolerance? {
   @tolerances.first_where(tolerance => tolerance.measure == measure)
 }
