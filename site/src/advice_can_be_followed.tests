@@ -43,9 +43,9 @@ fn works(shop: Shop, move: Move) -> Bool {
 }
 
 // The phrases in this customer's advice, and whether each can be followed.
-fn try_advice(shop: Shop, lit: Customer) -> List<(Text, Bool)> {
-  said = advice(shop, lit).lower_ascii()
-  found = phrases(lit.number).filter(((phrase, _)) => said.contains(phrase))
+fn try_advice(shop: Shop, recipient: Customer) -> List<(Text, Bool)> {
+  said = advice(shop, recipient).lower_ascii()
+  found = phrases(recipient.number).filter(((phrase, _)) => said.contains(phrase))
 
   // New advice needs a phrase in the list.
   expect not found.is_empty()
@@ -72,14 +72,14 @@ fn random_move(shop: Shop, edit rng: Rng) -> Move {
   }
 }
 
-// After each move, any of those who are waiting may be the one whose ticket is lit.
+// After each move, any of those who are waiting may be the recipient.
 fn play_at_random(look: fn(Shop, Customer)) {
   for seed in 0..60 {
     var rng = random.new(seed), shop = Shop(seed, Day.all[seed % 6].arrivals(seed))
     while not shop.is_over() {
       random_move(shop, edit rng).make(edit shop)
       pass(edit shop, rng.below(8))
-      for lit in shop.line.waiting() { look(shop, lit) }
+      for recipient in shop.line.waiting() { look(shop, recipient) }
     }
   }
 }
@@ -87,8 +87,8 @@ fn play_at_random(look: fn(Shop, Customer)) {
 test "whatever the advice says to press is there, and enabled" {
   set_time_limit(120s)
   var heard = Set<Text>(), broken = Set<Text>()
-  play_at_random((shop, lit) => {
-    for (phrase, can_be_followed) in try_advice(shop, lit) {
+  play_at_random((shop, recipient) => {
+    for (phrase, can_be_followed) in try_advice(shop, recipient) {
       heard.add(phrase)
       if not can_be_followed { broken.add(phrase) }
     }
@@ -102,8 +102,8 @@ test "whatever the advice says to press is there, and enabled" {
 
 test "the advice says that a parcel fits exactly when it does, and isn't being wrapped" {
   set_time_limit(120s)
-  play_at_random((shop, lit) => {
-    fits = shop.refusal(lit) is none and shop.wrapping_for() is none
-    expect advice(shop, lit).starts_with("That fits No. {lit.number}'s ticket.") == fits
+  play_at_random((shop, recipient) => {
+    fits = shop.refusal(recipient) is none and shop.wrapping_for() is none
+    expect advice(shop, recipient).starts_with("That fits No. {recipient.number}'s ticket.") == fits
   })
 }

@@ -47,10 +47,10 @@ fn fewest_to_cut(shop: Shop, item: Item) -> Int? {
 }
 
 fn check_advice(shop: Shop) {
-  customer = shop.line.customers[0]
-  (item, said) = (shop.item_in_hand(customer), advice(shop, customer))
+  recipient = shop.line.customers[0]
+  (item, said) = (shop.item_in_hand(recipient), advice(shop, recipient))
   if said.contains("Wrap it") {
-    expect item.fault(shop.stock.scale) is none and shop.refusal(customer) is none
+    expect item.fault(shop.stock.scale) is none and shop.refusal(recipient) is none
     expect shop.can_wrap(1)
   }
 

@@ -30,7 +30,7 @@ view Page() {
       <Closing/>
     } else {
       <Counter/>
-      if game.phase != :opening { <p class="advice">{advice(game.shop, game.customer)}</p> }
+      if game.phase != :opening { <p class="advice">{advice(game.shop, game.recipient)}</p> }
       <div class="bench">
         if game.phase == :opening {
           <Opening/>

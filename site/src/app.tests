@@ -103,7 +103,7 @@ test "the piece that's drawn gets shorter by what's cut, and its old face is on 
   expect tab.attribute(css(".tray .slice > :last-child .pattern"), "d") == pattern
 }
 
-test "the wall shows the prices, and the number that's picked" {
+test "the wall shows the prices, and the number that's lit" {
   tab = open_shop()
   light(tab, 3)
   expect tab.texts(css(".price text")) == ["Ham", "$2.80", "Bacon", "$3.20", "Cheese", "$3.00"]

@@ -19,16 +19,18 @@ pub type Phase = opening | serving | paused | closed
 pub var phase = Phase.opening
 pub var day = Day.monday
 pub var shop = new_shop(:monday)
-var chosen_number: Int? = none
+var lit_by_player: Int? = none
 
 pub live totals = Totals(@shop)
 pub live waiting = @shop.line.waiting()
 
-// The ticket that's lit. That's the lowest number, unless the player has chosen another.
-pub live picked = waiting_with(@chosen_number) else @waiting.first()
+// Whose ticket is lit. That's the lowest number, unless the player has lit another who's still
+// here.
+pub live lit = waiting_with(@lit_by_player) else @waiting.first()
 
-// Whose parcel is on the scale. The next ticket can be picked while this one's is being wrapped.
-pub live customer = waiting_with(@shop.wrapping_for()) else @picked
+// Who the scale is for. That's the lit customer, except that a wrap keeps the one that it began
+// with.
+pub live recipient = waiting_with(@shop.wrapping_for()) else @lit
 
 fn waiting_with(number: Int?) -> Customer? { @waiting.first_where(other => other.number == number) }
 
@@ -42,7 +44,7 @@ fn new_shop(today: Day) -> Shop {
 pub fn prepare(today: Day) {
   @day = today
   @shop = new_shop(today)
-  @chosen_number = none
+  @lit_by_player = none
   @phase = :opening
 }
 
@@ -56,7 +58,7 @@ pub fn play(move: Move) {
   if @phase == :serving { move.make(edit @shop) }
 }
 
-pub fn choose(number: Int) { @chosen_number = number }
+pub fn light(number: Int) { @lit_by_player = number }
 
 fn tick() {
   heard = @shop.log.size

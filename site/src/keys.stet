@@ -4,7 +4,7 @@ import ./game
 import ./rules/move { Move }
 import ./rules/slicer { Thickness }
 
-pub type Shortcut = play(Move) | turn_dial(Int) | pick_ticket(Int) | taste | wrap | pause
+pub type Shortcut = play(Move) | turn_dial(Int) | move_light(Int) | taste | wrap | pause
 
 // The help lists these, and describes the digits in one line of its own.
 pub const listed: List<Command<Shortcut>> = [
@@ -21,8 +21,8 @@ pub const listed: List<Command<Shortcut>> = [
   Command { id: :play(:weigh_all(1)), label: "Weigh all, tray 2", keys: "s" },
   Command { id: :play(:weigh_all(2)), label: "Weigh all, tray 3", keys: "d" },
   Command { id: :play(:put_back), label: "Put a slice back", keys: "z" },
-  Command { id: :pick_ticket(1), label: "Next ticket", keys: "n" },
-  Command { id: :pick_ticket(-1), label: "Previous ticket", keys: "shift+n" },
+  Command { id: :move_light(1), label: "Next ticket", keys: "n" },
+  Command { id: :move_light(-1), label: "Previous ticket", keys: "shift+n" },
   Command { id: :taste, label: "Give a taste", keys: "t" },
   Command { id: :wrap, label: "Wrap", keys: "f" },
   Command { id: :pause, label: "Take a break", keys: "p" },
@@ -39,16 +39,16 @@ pub fn run(shortcut: Shortcut) {
     :play(move) => game.play(move)
     :turn_dial(step) =>
       game.play(:set_dial(Thickness.of(game.shop.slicer.thickness + step) else return))
-    :pick_ticket(step) => pick_ticket(step)
-    :taste => game.play(:give_taste(game.picked?.number else return))
-    :wrap => game.play(:wrap(game.customer?.number else return))
+    :move_light(step) => move_light(step)
+    :taste => game.play(:give_taste(game.lit?.number else return))
+    :wrap => game.play(:wrap(game.recipient?.number else return))
     :pause => game.pause()
   }
 }
 
-fn pick_ticket(step: Int) {
-  position = game.waiting.find_where(other => other.number == game.picked?.number) else return
+fn move_light(step: Int) {
+  position = game.waiting.find_where(other => other.number == game.lit?.number) else return
   number = game.waiting[(position + step).floor_mod(game.waiting.size)].number
-  game.choose(number)
+  game.light(number)
   Window.scroll_into_view("customer-{number}")
 }

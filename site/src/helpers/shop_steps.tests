@@ -1,7 +1,8 @@
 // Steps that the tests of the rules share. They play a shop tick by tick, with no page.
 import ../rules/day { Arrival }
 import ../rules/food { Food }
-import ../rules/line { Person }
+import ../rules/line { Customer, Person }
+import ../rules/piece { weigh }
 import ../rules/shop { Shop }
 import ../rules/slicer { Run }
 
@@ -50,4 +51,8 @@ pub fn wrap(edit shop: Shop, number: Int) {
 pub fn serve(edit shop: Shop, number: Int) {
   shop.weigh_all(0)
   wrap(edit shop, number)
+}
+
+pub fn grams_bought(customer: Customer) -> Int {
+  if customer.status is :served(sale) { weigh(sale.bag) + weigh(sale.parcel) } else { 0 }
 }

@@ -13,7 +13,7 @@ pub data Item { key food: Food, tolerances: List<Tolerance> }
 
 pub type Fault = empty | wrong_food | mixed_foods | already_bagged | under(Measure) | over(Measure)
 
-// The rule in the customer's terms, which `Order.fault` is proved to follow.
+// The rule in the customer's terms, which `Item.fault` is proved to follow.
 pub spec fn Item.is_met_by(self, parcel: [Slice]) -> Bool {
   parcel.size > 0
     and (every slice in parcel { slice.food == @food })

@@ -51,10 +51,6 @@ pub spec fn Customer.copies_bought(self, slice: Slice) -> Int {
   sale.bag.count_of(slice) + sale.parcel.count_of(slice)
 }
 
-pub fn Customer.grams_bought(self) -> Int {
-  if @status is :served(sale) { weigh(sale.bag) + weigh(sale.parcel) } else { 0 }
-}
-
 pub fn Customer.cents_paid(self) -> Int {
   // A buyer pays for each item's parcel to the nearest cent, and nobody else pays at all.
   claim if @status is :served(sale) {
@@ -247,9 +243,9 @@ pub fn Line.give_taste(edit self, number: Int) {
   @customers[number - 1].patience_left += taste_patience
 }
 
-// Lets one tick go by, and returns the numbers of those who walk out. Whoever is `attended` can see
-// their parcel being wrapped, so they stay.
-pub fn Line.wait(edit self, attended: Int?) -> List<Int> {
+// Lets one tick go by, and returns the numbers of those who walk out. Whoever can see their
+// parcel being wrapped stays.
+pub fn Line.wait(edit self, wrapping_for: Int?) -> List<Int> {
   claim every number: Int {
     result.has(number) == (old @is_waiting(number) and not @is_waiting(number))
   }
@@ -264,7 +260,7 @@ pub fn Line.wait(edit self, attended: Int?) -> List<Int> {
   // It costs each waiting customer one tick of patience, and those who then have none walk out.
   claim every i, was in old @customers {
     if was.status is :waiting {
-      leaves = was.patience_left <= 1 and attended != was.number
+      leaves = was.patience_left <= 1 and wrapping_for != was.number
       @customers[i].patience_left == was.patience_left - 1
         and (if leaves {
           @customers[i].status is :walked_out
@@ -279,13 +275,13 @@ pub fn Line.wait(edit self, attended: Int?) -> List<Int> {
   claim every slice: Slice { @copies_bought(slice) == old @copies_bought(slice) }
 
   numbers = @waiting().map(customer => customer.number)
-  @customers = @customers.map(customer => after_tick(customer, attended == customer.number))
+  @customers = @customers.map(customer => after_tick(customer, wrapping_for == customer.number))
   numbers.filter(number => not @is_waiting(number))
 }
 
-fn after_tick(customer: Customer, is_attended: Bool) -> Customer {
+fn after_tick(customer: Customer, is_being_wrapped_for: Bool) -> Customer {
   if not customer.is_waiting() { return customer }
   patience_left = customer.patience_left - 1
-  if patience_left > 0 or is_attended { return Customer { ..customer, patience_left } }
+  if patience_left > 0 or is_being_wrapped_for { return Customer { ..customer, patience_left } }
   Customer { ..customer, patience_left, status: :walked_out }
 }

@@ -1,5 +1,5 @@
 import ../helpers/samples { slices, wanting }
-import ../helpers/shop_steps { cut, pass, serve, shop_with }
+import ../helpers/shop_steps { cut, grams_bought, pass, serve, shop_with }
 import ./item { Item }
 import ./line { Customer }
 import ./move { Move }
@@ -99,7 +99,7 @@ test "the till adds up a tipper, someone passed over, a walkout and scraps of ea
   }
 
   pass(edit shop, 1800)
-  expect shop.line.customers.map(customer => customer.grams_bought()) == [36, 70, 0]
+  expect shop.line.customers.map(customer => grams_bought(customer)) == [36, 70, 0]
   expect shop.stock.scraps.map(scrap => (scrap.slice.food, scrap.slice.grams))
     == [(:cheese, 23), (:ham, 20), (:bacon, 23), (:bacon, 23)]
 

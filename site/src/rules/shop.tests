@@ -1,5 +1,5 @@
 import ../helpers/samples { wanting }
-import ../helpers/shop_steps { cut, pass, serve, shop_with }
+import ../helpers/shop_steps { cut, grams_bought, pass, serve, shop_with }
 import ./move { Move }
 import ./piece { weigh }
 
@@ -100,7 +100,7 @@ test "whatever is pressed, customers get just what the stock counts as sold" (
   for (move, pause) in moves {
     move.make(edit shop)
     pass(edit shop, pause % 40)
-    expect shop.line.customers.sum(customer => customer.grams_bought()) == weigh(shop.stock.sold)
+    expect shop.line.customers.sum(customer => grams_bought(customer)) == weigh(shop.stock.sold)
   }
 }
 

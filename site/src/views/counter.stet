@@ -43,9 +43,9 @@ view Ticket(customer: Customer) {
 
   <button
     class="plain ticket"
-    aria-pressed={game.picked?.number == customer.number}
+    aria-pressed={game.lit?.number == customer.number}
     disabled={not customer.is_waiting()}
-    on.click={game.choose(customer.number)}
+    on.click={game.light(customer.number)}
   >
     <b class="number">"No. {customer.number}"</b>
     for item in customer.person.ticket.items {

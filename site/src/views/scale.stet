@@ -8,15 +8,15 @@ import ../rules/piece { Slice, weigh }
 import ../words
 
 live parcel = game.shop.stock.scale
-live item = game.customer.map(customer => game.shop.item_in_hand(customer))
+live item = game.recipient.map(recipient => game.shop.item_in_hand(recipient))
 live can_change = game.shop.is_scale_free() and not @parcel.is_empty()
 
 pub view Scale() {
   <section class="panel scale" aria-label="The scale">
     <header>
       <strong>
-        if game.customer is some(customer) {
-          "For {customer.person.name}, No. {customer.number}"
+        if game.recipient is some(recipient) {
+          "For {recipient.person.name}, No. {recipient.number}"
         } else {
           "The scale"
         }
@@ -37,8 +37,8 @@ pub view Scale() {
     <div class="buttons">
       <button
         class="taste"
-        disabled={not (game.picked is some(lit) and game.shop.can_give_taste(lit.number))}
-        on.click={game.play(:give_taste(game.picked?.number else return))}
+        disabled={not (game.lit is some(lit) and game.shop.can_give_taste(lit.number))}
+        on.click={game.play(:give_taste(game.lit?.number else return))}
       >
         "Taste"
       </button>
@@ -52,8 +52,8 @@ pub view Scale() {
       >
         <Icon name={icons.trash}/>
       </button>
-      if game.customer is some(customer) {
-        <WrapButton customer={customer}/>
+      if game.recipient is some(recipient) {
+        <WrapButton recipient={recipient}/>
       } else {
         <button class="wrap" disabled><b>"Wrap"</b></button>
       }
@@ -99,20 +99,20 @@ fn reading(measure: Measure, slices: [Slice]) -> Text {
   words.span(measure, values.min() else 0, values.max() else 0)
 }
 
-view WrapButton(customer: Customer) {
-  live fault = game.shop.refusal(customer)
-  live ahead = game.waiting.count(other => other.number < customer.number)
-  live is_rude = @ahead > 0 and not game.shop.needs_bag(customer)
+view WrapButton(recipient: Customer) {
+  live fault = game.shop.refusal(recipient)
+  live ahead = game.waiting.count(other => other.number < recipient.number)
+  live is_rude = @ahead > 0 and not game.shop.needs_bag(recipient)
 
   <button
     class="wrap"
     class.doomed={@fault is not none}
     class.rude={@is_rude}
-    disabled={not game.shop.can_wrap(customer.number)}
-    on.click={game.play(:wrap(customer.number))}
+    disabled={not game.shop.can_wrap(recipient.number)}
+    on.click={game.play(:wrap(recipient.number))}
   >
     <b>
-      if game.shop.is_scale_free() { "Wrap for No. {customer.number}" } else { "Wrapping…" }
+      if game.shop.is_scale_free() { "Wrap for No. {recipient.number}" } else { "Wrapping…" }
     </b>
     if @fault is some(fault) and fault != :empty {
       <small>"Will refuse: {words.complaint(fault).lower_ascii()}"</small>
@@ -120,7 +120,7 @@ view WrapButton(customer: Customer) {
       <small>"Passes over {@ahead.with_noun("person", "people")}"</small>
     } else if game.shop.is_changing_food() {
       <small>"Your hands are busy"</small>
-    } else if game.shop.needs_bag(customer) {
+    } else if game.shop.needs_bag(recipient) {
       <small>"Goes in their bag"</small>
     }
   </button>

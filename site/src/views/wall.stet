@@ -22,7 +22,7 @@ pub view Wall() {
     }
     <rect class="display" x="251" y="174" width="108" height="78" rx="8"/>
     <text class="caption" x="305" y="194">"Now serving"</text>
-    <text class="digits" x="305" y="238">{game.customer?.number.zero_pad(2) else "--"}</text>
+    <text class="digits" x="305" y="238">{game.recipient?.number.zero_pad(2) else "--"}</text>
     <path class="stub" d="M149 88h20v24l-10 8l-10 -8z"/>
     <path class="dispenser" d="M144 94v-24a27 27 0 1 1 27 27h-27z"/>
     <circle class="stub" cx="171" cy="70" r="9"/>
