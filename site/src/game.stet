@@ -24,12 +24,10 @@ var lit_by_player: Int? = none
 pub live totals = Totals(@shop)
 pub live waiting = @shop.line.waiting()
 
-// Whose ticket is lit. That's the lowest number, unless the player has lit another who's still
-// here.
+// Whose ticket is lit: the one that the player lit if they're still waiting, or else the first.
 pub live lit = waiting_with(@lit_by_player) else @waiting.first()
 
-// Who the scale is for. That's the lit customer, except that a wrap keeps the one that it began
-// with.
+// Who the scale is for: the one whose parcel is being wrapped, or else the lit customer.
 pub live recipient = waiting_with(@shop.wrapping_for()) else @lit
 
 fn waiting_with(number: Int?) -> Customer? { @waiting.first_where(other => other.number == number) }

@@ -264,6 +264,8 @@ pub fn Stock.put_back(edit self) {
 
 // The slices in this customer's bag, which are none if they have no bag.
 pub fn Stock.bag(self, number: Int) -> [Slice] {
+  claim if @bags.has(number) { identical(result, @bags[number][..]) } else { result.size == 0 }
+
   if @bags.get(number) is some(bag) { bag[..] } else { [] }
 }
 

@@ -4,6 +4,8 @@ part of shop
 
 // What's in this customer's bag, or what was when they bought it.
 pub fn Shop.bag_of(self, customer: Customer) -> [Slice] {
+  claim if customer.status is :waiting { identical(result, @stock.bag(customer.number)) }
+
   if customer.status is :served(sale) { sale.bag[..] } else { @stock.bag(customer.number) }
 }
 
