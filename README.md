@@ -147,8 +147,8 @@ page that shows them. They count time in tenths of a second, and don't rule out 
   all that was cut.
 - **The ticket decides** (`item.stet`, `ticket.stet`, `shop/`). A parcel is accepted exactly when the
   rule under "Tickets" says so, and the reason for a refusal is always true.
-- **Only those passed over take offense** (`line.stet`, `shop/`). A sale offends each of them once, and
-  nobody else. Nothing else causes offense or clears it.
+- **Only those passed over take offense** (`line.stet`, `shop/`). A sale offends everyone who's still
+  waiting with an earlier number, once, and nobody else. Nothing else causes offense or clears it.
 - **A ticket is sold whole or not at all** (`line.stet`, `shop/`). A buyer leaves with exactly one
   fitting parcel for each item, and is served as soon as the last is wrapped.
 - **A buyer gets what was weighed** (`shop/`, `move.stet`). Nothing changes a parcel during its wrap,
@@ -164,8 +164,9 @@ page that shows them. They count time in tenths of a second, and don't rule out 
 - **The slicer runs while you wrap** (`move.stet`, `shop/`). While it has slices left to cut, a clamped
   piece and a tray for them, it keeps its pace and the dial's thickness. That it goes on until it has
   cut the number that you pressed is only tested, so no proof says that starting a wrap won't stop it.
-- **The dial, the case and Wrap respond** (`move.stet`, `shop/`). They work whenever the rules say that
-  they do, and a wrap takes the time that's given there.
+- **The dial, the case and Wrap respond** (`move.stet`, `shop/`). The dial and the case answer while
+  the slicer is idle, though the case doesn't during a wrap. Wrap answers and takes its time as "The
+  trays and the scale" says.
 - **A slice stays what it was** (`stock.stet`, `shop/`). Wherever it's moved, it keeps the food,
   thickness and weight that it was cut with. A tray holds one food at one thickness. That the weights
   follow the piece's shape is only tested.

@@ -38,6 +38,9 @@ test "the first parcel shows on the ticket, and only the second passes anyone ov
   // That's $2.63 and $3.65, and a tip of 40% of both for the 72.4 of 93 seconds that were left.
   expect tab.texts(css(".stamp")) == ["+$8.23"] and sign(tab).takings == "$8.23"
   expect tab.count(css("#customer-1 .grudge")) == 1 and tab.count(css(".grudge")) == 1
+
+  // The buyer's ticket still shows the bag as they leave.
+  expect tab.texts(css(".leaving .bagged")) == ["94 g"]
 }
 
 test "the checklist and the green band follow the scale, or else the clamp" {

@@ -173,9 +173,11 @@ spec fn Shop.has_lost_just_the_impatient(self, earlier: Shop) -> Bool {
   }
 }
 
-// Whoever has just come in is waiting, and has no grudge.
+// Whoever has just come in is waiting, and has no grudge and no bag.
 spec fn Shop.has_only_calm_newcomers(self, earlier: Shop) -> Bool {
   every i in earlier.line.customers.size..@line.customers.size {
-    @line.customers[i].status is :waiting and @line.customers[i].passed_over_by.is_empty()
+    @line.customers[i].status is :waiting
+      and @line.customers[i].passed_over_by.is_empty()
+      and not @stock.bags.has(i + 1)
   }
 }
